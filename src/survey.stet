@@ -1,0 +1,75 @@
+// What was found in the lab's folders, and which copy of a command wins. Nothing here looks at the
+// disk, so any order of folders can be tried against a survey.
+
+// Two paths lead to one file exactly when these are equal, however they're spelled or linked.
+pub data FileId { device: Int, inode: Int }
+
+// What's at the end of a path, once its links are followed.
+pub type Target =
+  | found(id: FileId, is_regular: Bool, may_execute: Bool)
+  | missing
+  | unresolvable  // the links form a loop, or a name is too long
+  | denied        // a folder on the way can't be entered
+
+// `links` is where the path leads, a link at a time. It's empty if the path isn't a link.
+pub data Entry { path: Text, links: List<Text> = [], target: Target }
+
+// What each folder has under one command's name, by the folder's path.
+pub data Copies { by_folder: Map<Text, Entry> = Map() }
+
+// The part that an entry plays on one search list.
+pub type Role = wins | hidden | same_file_as(Text) | skipped
+
+// Returns the entry's file, if a search would stop at it.
+pub fn Entry.executable(self) -> FileId? {
+  if @target is :found(id, true, true) { id } else { none }
+}
+
+pub fn Copies.executable_in(self, folder: Str) -> FileId? {
+  (try @by_folder.get(folder)).executable()
+}
+
+// Returns the position of the folder whose copy wins.
+pub fn Copies.find_winner(self, folders: [Text]) -> Size? {
+  // A broken link, or a file without execute permission, never wins.
+  claim if result is some(at) {
+    at < folders.size
+      and @by_folder.get(folders[at]) is some(entry)
+      and entry.target is :found(_, is_regular, may_execute)
+      and is_regular
+      and may_execute
+  }
+
+  // No executable file is passed over.
+  claim every at in 0..(result else folders.size) {
+    not (@by_folder.get(folders[at]) is some(entry) and entry.target is :found(_, true, true))
+  }
+
+  folders.find_where(folder => @executable_in(folder) is not none)
+}
+
+pub fn Copies.winner(self, folders: [Text]) -> read Entry? {
+  @by_folder.get(folders[try @find_winner(folders)])
+}
+
+pub fn Copies.winning_file(self, folders: [Text]) -> FileId? {
+  @executable_in(folders[try @find_winner(folders)])
+}
+
+// Returns the role of the entry in `folders[at]`, or none if that folder has none.
+pub fn Copies.role(self, folders: [Text], at: Size) -> Role? {
+  require at < folders.size
+
+  claim (result == :wins) == (@find_winner(folders) == at)
+
+  // Another path to the winning file is no conflict.
+  claim if result == :hidden { @executable_in(folders[at]) != @winning_file(folders) }
+
+  entry = try @by_folder.get(folders[at])
+  id = entry.executable() else return :skipped
+  if folders[..at].first_where(folder => @executable_in(folder) == id) is some(earlier) {
+    return :same_file_as(@by_folder[earlier].path)
+  }
+
+  if @find_winner(folders) == at { :wins } else { :hidden }
+}
