@@ -17,6 +17,11 @@ pub data Entry { path: Text, links: List<Text> = [], target: Target }
 // What each folder has under one command's name, by the folder's path.
 pub data Copies { by_folder: Map<Text, Entry> = Map() }
 
+// A folder that can be entered but not listed is `unlisted`. Its commands still run.
+pub type FolderState = listed | unlisted | missing | not_folder | unresolvable | denied
+
+pub data Survey { folders: Map<Text, FolderState> = Map(), commands: Map<Text, Copies> = Map() }
+
 // The part that an entry plays on one search list.
 pub type Role = wins | hidden | same_file_as(Text) | skipped
 

@@ -1,0 +1,112 @@
+// Asks Linux about one path at a time. Links and permissions are judged by the kernel, so ACLs and
+// noexec mounts count. Only a failure that a shell's search would meet too becomes an answer. Any
+// other, such as a failing disk, ends the survey.
+import file_details
+import io
+import system
+import unix { FileInfo }
+import ./survey { Entry, FileId, FolderState, Target }
+
+const max_links = 40  // Linux follows no more than this for one path.
+
+pub data Listing { state: FolderState, names: List<Text> = [] }
+
+pub fn list_folder(folder: Str) -> Listing {
+  metadata = file_details.metadata(path_of(folder), follow: true) catch e {
+    return match e.reason {
+      :denied => Listing { state: :denied }
+      :invalid => Listing { state: :unresolvable }
+      else => fail e
+    }
+  }
+
+  kind = metadata?.kind else return Listing { state: :missing }
+  if kind != :folder { return Listing { state: :not_folder } }
+  if not may_execute(folder) { return Listing { state: :denied } }
+
+  names = io.list_names(path_of(folder)) catch io.Error { reason: :denied, .. } {
+    return Listing { state: :unlisted }
+  }
+
+  Listing { state: :listed, names }
+}
+
+pub fn entry_at(path: Str) -> Entry {
+  Entry { path, links: links_from(path), target: target_of(path) }
+}
+
+pub fn join(folder: Str, name: Str) -> Text {
+  if folder.ends_with("/") { "{folder}{name}" } else { "{folder}/{name}" }
+}
+
+fn target_of(path: Str) -> Target {
+  found = file_details.metadata(path_of(path), follow: true) catch e {
+    return match e.reason {
+      :denied => :denied
+      :invalid => :unresolvable
+      else => fail e
+    }
+  }
+
+  metadata = found else return :missing
+  id = FileId { device: metadata.device, inode: metadata.inode }
+  :found(id, metadata.kind == :file, may_execute(path))
+}
+
+fn may_execute(path: Str) -> Bool {
+  match FileInfo.check_access(path_of(path), :execute) {
+    :done => true
+    :failed(:denied) => false
+    :failed(reason) => fail io.error(path_of(path), reason)
+    :unsupported => fail io.error(path_of(path), :unsupported)
+  }
+}
+
+// This is only for people to read, and decides nothing. A loop is shown once.
+fn links_from(path: Str) -> List<Text> {
+  var links = List<Text>(), current = Text(path)
+  while links.size < max_links and is_link(current) {
+    target = system.decode_file_name(file_details.link_target(path_of(current)))
+    (parent, _) = split_last(current)
+    current = with_real_parent(if target.starts_with("/") { target } else { join(parent, target) })
+
+    is_repeat = current == path or links.has(current)
+    links.push(current)
+    if is_repeat { break }
+  }
+
+  links
+}
+
+fn is_link(path: Str) -> Bool {
+  metadata = file_details.metadata(path_of(path), follow: false) catch e {
+    if is_out_of_reach(e) { return false }
+    fail e
+  }
+
+  metadata?.kind == :link
+}
+
+// A `..` can't just be cut out of the text, since the folder before it may be a link.
+fn with_real_parent(path: Str) -> Text {
+  (parent, name) = split_last(path)
+  real_parent = io.real_path(path_of(parent)) catch e {
+    if is_out_of_reach(e) { return path }
+    fail e
+  }
+
+  join(real_parent, name)
+}
+
+fn is_out_of_reach(failure: io.Error) -> Bool {
+  failure.reason is :missing | :not_folder | :denied | :invalid
+}
+
+// Returns a path's folder and its last name.
+fn split_last(path: Str) -> (Str, Str) {
+  at = path.find_last('/') else return (".", path)
+  (path[..max(at, 1)], path[at + 1..])
+}
+
+// Search lists, links and scripts can name any file, and following them is this program's job.
+fn path_of(path: Str) -> Path { system.any_path(path) }

@@ -1,0 +1,22 @@
+// Puts tools on a test's fake disk.
+import file_details
+import io
+import system
+
+pub fn make_file(path: Str, contents: [u8], mode: Int = 0o755) {
+  make_parent(path)
+  io.save(system.any_path(path), contents)
+  file_details.chmod(system.any_path(path), mode)
+}
+
+pub fn make_program(path: Str, mode: Int = 0o755) { make_file(path, "\u{7f}ELF", mode) }
+
+pub fn make_link(path: Str, target: Str) {
+  make_parent(path)
+  file_details.make_symlink(system.any_path(target), system.any_path(path))
+}
+
+fn make_parent(path: Str) {
+  (parent, _) = path.cut_last('/')
+  if not parent.is_empty() { io.make_folders(system.any_path(parent)) }
+}

@@ -1,0 +1,93 @@
+import file_details
+import io
+import system { Disk, FakeDisk, Fs }
+import unix { FileControl, FileInfo }
+import ./fixtures { make_link, make_program }
+
+with Fs, Disk, FileInfo, FileControl = FakeDisk.new()
+
+fn winner(folders: [Text], name: Str) -> Text? {
+  survey(folders, [name]).commands[name].winner(folders)?.path
+}
+
+test "broken links, loops, folders and files without execute permission never win" {
+  make_link("/broken/cc", "/gone/cc")
+  make_link("/loop/cc", "cc")
+  make_program("/folder/cc/inside")
+  make_program("/plain/cc", mode: 0o644)
+  make_link("/linked/cc", "../plain/cc")
+  make_program("/good/cc")
+
+  duds: List<Text> = ["/broken", "/loop", "/folder", "/plain", "/linked"]
+  expect winner(duds, "cc") is none
+  expect winner(duds + ["/good"], "cc") == "/good/cc"
+  expect survey(duds, []).commands["cc"].by_folder.keys() == duds
+}
+
+test "symbolic links, hard links and linked folders lead to one file" {
+  make_program("/real/cc")
+  make_link("/soft/cc", "/real/cc")
+  make_link("/alias", "real")
+  io.make_folders("/hard")
+  file_details.make_hard_link("/real/cc", "/hard/cc")
+  make_program("/twin/cc")
+
+  copies = survey(["/real", "/soft", "/alias", "/hard", "/twin"], []).commands["cc"]
+  for folder in ["/soft", "/alias", "/hard"] {
+    expect copies.executable_in(folder) == copies.executable_in("/real")
+  }
+
+  expect copies.executable_in("/twin") != copies.executable_in("/real")
+}
+
+test "a relative link starts from the folder that it's really in" {
+  make_program("/opt/gen5/libexec/cc-5")
+  make_link("/opt/gen5/libexec/cc", "cc-5")
+  make_link("/opt/gen5/bin/cc", "../libexec/cc")
+  make_link("/bin", "opt/gen5/bin")
+
+  expect survey(["/bin/"], []).commands["cc"].by_folder["/bin/"].links
+    == ["/opt/gen5/libexec/cc", "/opt/gen5/libexec/cc-5"]
+}
+
+test "a loop of links is shown once" {
+  make_link("/a/cc", "cc1")
+  make_link("/a/cc1", "cc")
+
+  entry = survey(["/a"], []).commands["cc"].by_folder["/a"]
+  expect entry.target == :unresolvable
+  expect entry.links == ["/a/cc1", "/a/cc"]
+}
+
+test "each folder's state is recorded" {
+  make_program("/open/cc")
+  make_link("/loop", "loop")
+  file_details.make_folder("/blind", 0o300)
+  file_details.make_folder("/shut", 0o600)
+
+  expect survey(["/open", "/blind", "/gone", "/open/cc", "/loop", "/shut"], []).folders.values()
+    == [:listed, :unlisted, :missing, :not_folder, :unresolvable, :denied]
+}
+
+test "a command wins from a folder that can be entered but not listed" {
+  make_program("/blind/cc")
+  make_program("/blind/secret")
+  make_program("/open/cc")
+  file_details.chmod("/blind", 0o100)
+
+  folders: List<Text> = ["/blind", "/open"]
+  expect survey(folders, []).commands["cc"].winner(folders)?.path == "/blind/cc"
+  expect winner(folders, "secret") == "/blind/secret"
+}
+
+test "a failing disk ends the survey, and isn't taken for a missing file" {
+  make_program("/a/cc")
+  if each(true, false) {
+    FileInfo.stat.answer_next(:failed(:other))
+  } else {
+    FileInfo.check_access.answer_next(:done)
+    FileInfo.check_access.answer_next(:failed(:other))
+  }
+
+  expect survey(["/a"], []) fails io.Error { reason: :other, .. }
+}
