@@ -17,6 +17,6 @@ pub fn make_link(path: Str, target: Str) {
 }
 
 fn make_parent(path: Str) {
-  (parent, _) = path.cut_last('/')
-  if not parent.is_empty() { io.make_folders(system.any_path(parent)) }
+  last_slash = path.find_last('/') else return
+  io.make_folders(system.any_path(path[..=last_slash]))
 }

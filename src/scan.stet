@@ -16,7 +16,10 @@ pub fn survey(folders: [Text], asked: [Text]) -> Survey {
 
   // Any command may be in a folder that can't be listed, so each is looked for there.
   unlisted = result.folders.keys().filter(folder => result.folders[folder] == :unlisted)
-  for name, listed in holders { result.commands[name] = look_up(name, listed + unlisted) }
+  for name, edit candidates in holders {
+    candidates.extend(unlisted)
+    result.commands[name] = look_up(name, candidates)
+  }
 
   result
 }

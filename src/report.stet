@@ -1,0 +1,93 @@
+// Words what a survey shows.
+import ./lab { Bench }
+import ./quoting { quote }
+import ./survey { Copies, Entry, FolderState, Role, Survey, Target }
+
+// `has_findings` means that something needs a person's attention, and sets the exit code.
+pub data Report { text: Text = "", has_findings: Bool = false }
+
+// Shows each copy of the named commands, or of all of a bench's commands if none is named.
+pub fn which(survey: Survey, benches: [Bench], named: [Text]) -> Report {
+  var report = Report {}
+  names = if named.is_empty() { survey.commands.keys().sorted() } else { copy named }
+  for bench in benches {
+    report.add_heading(bench)
+    for name in names {
+      copies = survey.commands[name]
+      if named.is_empty() and not bench.folders.any(folder => copies.by_folder.has(folder)) {
+        continue
+      }
+
+      report.add_command(name, copies, bench.folders)
+      if not named.is_empty() and copies.winner(bench.folders) is none {
+        report.has_findings = true
+      }
+    }
+  }
+
+  report
+}
+
+// Returns a line for each way in which a folder may not be searched as its owner expects.
+pub fn folder_warnings(survey: Survey) -> List<Text> {
+  var warnings = List<Text>()
+  for folder, state in survey.folders {
+    if not folder.starts_with("/") {
+      warnings.push("{quote(folder)} is relative, so what it holds depends on the working folder")
+    }
+
+    if folder_problem(state) is some(problem) { warnings.push("{quote(folder)} {problem}") }
+  }
+
+  warnings
+}
+
+table folder_problem(state: FolderState) -> Str? {
+  :listed       => none
+  :unlisted     => "can't be listed, so only commands that are named elsewhere were looked for"
+  :missing      => "doesn't exist"
+  :not_folder   => "isn't a folder"
+  :unresolvable => "is a loop of links, or too long a name"
+  :denied       => "can't be entered by this user"
+}
+
+fn Report.add_heading(edit self, bench: Bench) { @text.add("bench {quote(bench.name)}\n") }
+
+fn Report.add_row(edit self, label: Str, detail: Str) {
+  @text.add("    {label.pad_end(8)} {detail}\n")
+}
+
+fn Report.add_command(edit self, name: Str, copies: Copies, folders: [Text]) {
+  @text.add("  {quote(name)}\n")
+  for at, folder in folders {
+    entry = copies.by_folder.get(folder) else continue
+    match copies.role(folders, at) else panic("every entry has a role") {
+      :wins => @add_row("wins", route(entry))
+      :hidden => @add_row("hidden", route(entry))
+      :same_file_as(earlier) => @add_row("same", "{route(entry)} (the file at {quote(earlier)})")
+      :skipped => @add_row("skipped", "{route(entry)} ({defect(entry)})")
+    }
+  }
+
+  if copies.winner(folders) is none { @text.add("    not found\n") }
+}
+
+// Returns the entry's path, and each link after it.
+fn route(entry: Entry) -> Text {
+  var text = quote(entry.path)
+  for link in entry.links { text.add(" -> {quote(link)}") }
+  text
+}
+
+// Says why an entry can't be executed.
+fn defect(entry: Entry) -> Str {
+  require entry.executable() is none
+
+  match entry.target {
+    :found(_, false, _) => "not a regular file"
+    :found(_, true, _) => "no execute permission"
+    :missing => if entry.links.is_empty() { "no such file" } else { "broken link" }
+    :unresolvable => "a loop of links, or too long a name"
+    :denied => "in a folder that can't be entered"
+  }
+}
