@@ -20,6 +20,7 @@ data Options {
 
 type Action =
   | which(lab: cli.FileOrDash, commands: List<CommandName>)  // show the winner and the other copies
+  | hidden(lab: cli.FileOrDash)  // show the commands whose winner hides a different file
 
 Options is cli.Cli { benches as "-b --bench NAME", action as "COMMAND" }
 
@@ -49,6 +50,10 @@ fn run(options: Options) -> Report {
       benches = read_lab(file, options.benches).benches
       names = commands.map(command => Text(command))
       report.which(take_survey(benches, names), benches, names)
+    }
+    :hidden(file) => {
+      benches = read_lab(file, options.benches).benches
+      report.hidden(take_survey(benches, []), benches)
     }
   }
 }

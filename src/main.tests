@@ -70,6 +70,21 @@ test "which exits with 1 if a named command has no winner" with scenarios {
     """))
 }
 
+test "hidden shows only the commands that have two different files" with scenarios {
+  with_lab("bench a /gen2:/current:/gen1\nbench b /gen3:/gen2:/current", () => {
+    expect_output("hidden lab", 1, """
+      bench a
+        cc
+          wins     /gen2/cc -> /gen2/cc-2
+          same     /current/cc -> /gen2/cc-2 (the file at /gen2/cc)
+          hidden   /gen1/cc
+      bench b
+        no hidden copies
+      """)
+    expect_output("hidden lab -b b", 0, "bench b\n  no hidden copies")
+  })
+}
+
 test "relative and missing folders get a warning" with scenarios {
   with_lab("bench a /gone::/gen1/cc", () => {
     make_program("cc")

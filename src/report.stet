@@ -28,6 +28,27 @@ pub fn which(survey: Survey, benches: [Bench], named: [Text]) -> Report {
   report
 }
 
+// Shows the commands for which the winner hides a different file.
+pub fn hidden(survey: Survey, benches: [Bench]) -> Report {
+  var report = Report {}
+  names = survey.commands.keys().sorted()
+  for bench in benches {
+    report.add_heading(bench)
+    hiding = names.filter(name => survey.commands[name].hides_a_copy(bench.folders))
+    for name in hiding {
+      report.add_command(name, survey.commands[name], bench.folders)
+    }
+
+    if hiding.is_empty() {
+      report.text.add("  no hidden copies\n")
+    } else {
+      report.has_findings = true
+    }
+  }
+
+  report
+}
+
 // Returns a line for each way in which a folder may not be searched as its owner expects.
 pub fn folder_warnings(survey: Survey) -> List<Text> {
   var warnings = List<Text>()

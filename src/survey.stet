@@ -61,6 +61,20 @@ pub fn Copies.winning_file(self, folders: [Text]) -> FileId? {
   @executable_in(folders[try @find_winner(folders)])
 }
 
+pub fn Copies.hides_a_copy(self, folders: [Text]) -> Bool {
+  // There's a conflict exactly when two folders have different executable files.
+  claim result == any one in folders {
+    any other in folders {
+      @executable_in(one) is some(first)
+        and @executable_in(other) is some(second)
+        and first != second
+    }
+  }
+
+  winner = @winning_file(folders) else return false
+  folders.any(folder => @executable_in(folder) is some(id) and id != winner)
+}
+
 // Returns the role of the entry in `folders[at]`, or none if that folder has none.
 pub fn Copies.role(self, folders: [Text], at: Size) -> Role? {
   require at < folders.size
