@@ -1,0 +1,78 @@
+// What Linux makes of the first bytes of an executable file.
+import system
+
+pub const size = 256  // The kernel reads no more than this to find an interpreter.
+
+const blank = ascii_set(" \t")
+const special_to_env = ascii_set(`'"\$#`)
+
+// Linux passes all that follows the interpreter as one argument, even if it has spaces.
+pub data Shebang { interpreter: Text, argument: Text? = none }
+
+pub type Header =
+  | program
+  | script(Shebang)
+  | no_format   // it's neither ELF nor a script with a usable #! line
+  | unreadable  // it may be executed, but not read
+
+// What `#!/usr/bin/env ...` goes on to start.
+pub type EnvCommand =
+  | search(Text)  // a name to find on the search list
+  | path(Text)
+  | script_itself  // no command is named, so env takes the script's own path for one
+  | unclear        // it has options, quotes or variables that could change what's found
+
+// `start` is a file's first `size` bytes, or all of a shorter file.
+pub fn parse(start: [u8]) -> Header {
+  if start.starts_with("\u{7f}ELF") { return :program }
+  if not start.starts_with("#!") { return :no_format }
+
+  // The kernel's buffer is padded with NULs, and a NUL ends the line.
+  var buffer = copy start.first_items(size)
+  buffer.grow_to(size, 0)
+  end = buffer.find_where(byte => byte is '\n' | 0) else size
+
+  // A name that reaches the buffer's end may have been cut short, so Linux refuses it.
+  name_start = buffer.skip(2, blank)
+  name_end = name_start + (buffer[name_start..end].find_in(blank) else (end - name_start))
+  if name_start == name_end or name_end == size { return :no_format }
+
+  rest = buffer[name_end..min(end, size - 1)]
+  ends_with_nul = end < size - 1 and buffer[end] == 0
+  argument = if ends_with_nul { rest[rest.skip(0, blank)..] } else { rest.trim_chars(blank) }
+  :script(Shebang {
+    interpreter: system.decode_file_name(buffer[name_start..name_end]),
+    argument: if argument.is_empty() { none } else { system.decode_file_name(argument) },
+  })
+}
+
+// Returns none if the interpreter isn't env.
+pub fn Shebang.env_command(self) -> EnvCommand? {
+  if @interpreter != "env" and not @interpreter.ends_with("/env") { return none }
+  argument = @argument else return :script_itself
+  if (argument.strip_prefix("-S") else argument.strip_prefix("--split-string=")) is some(line) {
+    return split_command(line)
+  }
+
+  if argument.starts_with("-") { return :unclear }
+  if argument.has('=') { :script_itself } else { command_named(argument) }
+}
+
+// Finds the command in the line that follows env's -S. Words after the command don't matter.
+fn split_command(line: Str) -> EnvCommand {
+  for word in line.words() {
+    if word.starts_with("-")
+        or word.starts_with("PATH=")
+        or word.find_in(special_to_env) is not none {
+      return :unclear
+    }
+
+    if not word.has('=') { return command_named(word) }
+  }
+
+  :script_itself
+}
+
+fn command_named(word: Str) -> EnvCommand {
+  if word.has('/') { :path(word) } else { :search(word) }
+}
