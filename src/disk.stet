@@ -5,6 +5,7 @@ import file_details
 import io
 import system
 import unix { FileInfo }
+import ./header { Header }
 import ./survey { Entry, FileId, FolderState, Target }
 
 const max_links = 40  // Linux follows no more than this for one path.
@@ -33,6 +34,16 @@ pub fn list_folder(folder: Str) -> Listing {
 
 pub fn entry_at(path: Str) -> Entry {
   Entry { path, links: links_from(path), target: target_of(path) }
+}
+
+pub fn read_header(path: Str) -> Header {
+  file = file_details.open_regular_file(path_of(path)) catch io.Error { reason: :denied, .. } {
+    return :unreadable
+  }
+
+  var start = List.filled(header.size, u8(0))
+  count = file.read_at(0, edit start)
+  header.parse(start[..count])
 }
 
 pub fn join(folder: Str, name: Str) -> Text {

@@ -38,7 +38,7 @@ fn read_lab(file: cli.FileOrDash, chosen: [Text]) -> Lab {
   found
 }
 
-fn take_survey(benches: [Bench], asked: [Text]) -> Survey {
+fn take_survey(benches: [Bench], asked: [scan.Lead]) -> Survey {
   result = scan.survey(benches.flat_map(bench => bench.folders), asked)
   for warning in report.folder_warnings(result) { io.print_error("whichtool: warning: {warning}") }
   result
@@ -49,7 +49,7 @@ fn run(options: Options) -> Report {
     :which(file, commands) => {
       benches = read_lab(file, options.benches).benches
       names = commands.map(command => Text(command))
-      report.which(take_survey(benches, names), benches, names)
+      report.which(take_survey(benches, names.map(name => scan.Lead.command(name))), benches, names)
     }
     :hidden(file) => {
       benches = read_lab(file, options.benches).benches

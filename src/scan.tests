@@ -7,7 +7,7 @@ import ./fixtures { make_link, make_program }
 with Fs, Disk, FileInfo, FileControl = FakeDisk.new()
 
 fn winner(folders: [Text], name: Str) -> Text? {
-  survey(folders, [name]).commands[name].winner(folders)?.path
+  survey(folders, [:command(name)]).commands[name].winner(folders)?.path
 }
 
 test "broken links, loops, folders and files without execute permission never win" {

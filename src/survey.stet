@@ -1,5 +1,6 @@
 // What was found in the lab's folders, and which copy of a command wins. Nothing here looks at the
 // disk, so any order of folders can be tried against a survey.
+import ./header { Header }
 
 // Two paths lead to one file exactly when these are equal, however they're spelled or linked.
 pub data FileId { device: Int, inode: Int }
@@ -20,7 +21,13 @@ pub data Copies { by_folder: Map<Text, Entry> = Map() }
 // A folder that can be entered but not listed is `unlisted`. Its commands still run.
 pub type FolderState = listed | unlisted | missing | not_folder | unresolvable | denied
 
-pub data Survey { folders: Map<Text, FolderState> = Map(), commands: Map<Text, Copies> = Map() }
+// A survey is closed: every executable entry has a header, and all that a header names is here too.
+pub data Survey {
+  folders: Map<Text, FolderState> = Map(),
+  commands: Map<Text, Copies> = Map(),
+  paths: Map<Text, Entry> = Map(),  // files that are named by path, and not searched for
+  headers: Map<FileId, Header> = Map(),
+}
 
 // The part that an entry plays on one search list.
 pub type Role = wins | hidden | same_file_as(Text) | skipped

@@ -1,0 +1,87 @@
+// Works out from a survey what Linux would load to start a file, without starting anything.
+import ./header { Shebang }
+import ./survey { Entry, FileId, Survey }
+
+const max_nested_scripts = 5  // One execve gives up after this many #! lines.
+
+pub type Ending =
+  | starts
+  | blocked          // the last interpreter can't be executed
+  | not_found(Text)  // env finds no usable command of this name
+  | too_deep
+  | endless     // env leads back to a script that's already starting
+  | no_format   // Linux refuses the last file, and a shell may read the script instead
+  | unreadable  // the last file may or may not be a script
+  | unclear_env
+
+// `interpreters` is in the order that they're loaded, and includes env itself.
+pub data Launch { interpreters: List<Entry> = [], ending: Ending }
+
+pub fn Launch.cannot_start(self) -> Bool {
+  match @ending {
+    :blocked | :not_found(_) | :too_deep | :endless => true
+    :starts | :no_format | :unreadable | :unclear_env => false
+  }
+}
+
+// Follows `start` through its interpreters, on a bench that searches `folders`.
+pub fn follow(survey: Survey, folders: [Text], start: Entry) -> Launch {
+  var interpreters = List<Entry>(), current = start, started = Set<FileId>()
+  loop {
+    if current.executable() is some(id) {
+      if started.has(id) { return Launch { interpreters, ending: :endless } }
+      started.add(id)
+    }
+
+    exec = execve(survey, current)
+    interpreters.extend(exec.interpreters)
+    if exec.ending is not :starts { return Launch { interpreters, ending: exec.ending } }
+
+    current = match exec.last_line?.env_command() {
+      none => return Launch { interpreters, ending: :starts }
+      some(:script_itself) => return Launch { interpreters, ending: :endless }
+      some(:unclear) => return Launch { interpreters, ending: :unclear_env }
+      some(:path(path)) => survey.paths[path]
+      some(:search(name)) => execvp_choice(survey, folders, name)
+        else return Launch { interpreters, ending: :not_found(name) }
+    }
+
+    interpreters.push(current)
+  }
+}
+
+// The kernel's part of a launch. `last_line` is the #! line that names the last interpreter.
+data Exec { interpreters: List<Entry> = [], last_line: Shebang? = none, ending: Ending }
+
+fn execve(survey: Survey, start: Entry) -> Exec {
+  var interpreters = List<Entry>(), last_line: Shebang? = none
+  loop {
+    id = (interpreters.last() else start).executable()
+      else return Exec { interpreters, ending: :blocked }
+    if interpreters.size > max_nested_scripts { return Exec { interpreters, ending: :too_deep } }
+
+    match survey.headers[id] {
+      :program => return Exec { interpreters, last_line, ending: :starts }
+      :no_format => return Exec { interpreters, ending: :no_format }
+      :unreadable => return Exec { interpreters, ending: :unreadable }
+      :script(shebang) => {
+        interpreters.push(survey.paths[shebang.interpreter])
+        last_line = shebang
+      }
+    }
+  }
+}
+
+// env searches with execvp, which isn't how a shell searches. It tries each copy, and moves on if
+// that or its interpreter is missing or forbidden. Any other failure, as from a loop of links, ends
+// the search.
+fn execvp_choice(survey: Survey, folders: [Text], name: Str) -> Entry? {
+  for folder in folders {
+    entry = survey.commands[name].by_folder.get(folder) else continue
+    exec = execve(survey, entry)
+    last = exec.interpreters.last() else entry
+    if exec.ending is not :blocked or last.target is :unresolvable { return entry }
+  }
+
+  none
+}
