@@ -70,6 +70,41 @@ test "which exits with 1 if a named command has no winner" with scenarios {
     """))
 }
 
+test "which follows the winner's interpreters, and says if it can't start" with scenarios {
+  with_lab("bench a /scripts:/gen2\nbench b /scripts", () => {
+    make_program("/bin/env")
+    make_file("/scripts/build", "#!/bin/env cc\n")
+    make_file("/scripts/dos", "#!/gen1/cc\r\n")
+    make_file("/scripts/bare", "echo hi\n")
+
+    expect_output("which lab build", 1, """
+      bench a
+        build
+          wins     /scripts/build
+            via    /bin/env
+            via    /gen2/cc -> /gen2/cc-2
+      bench b
+        build
+          wins     /scripts/build
+            via    /bin/env
+            fails  env finds no usable cc on this search list
+      """)
+    expect_output("which lab -b a dos", 1, """
+      bench a
+        dos
+          wins     /scripts/dos
+            via    $'/gen1/cc\\x0d'
+            fails  $'/gen1/cc\\x0d': no such file
+      """)
+    expect_output("which lab -b a bare", 0, """
+      bench a
+        bare
+          wins     /scripts/bare
+            note   /scripts/bare is neither ELF nor a #! script, so a shell reads the command itself
+      """)
+  })
+}
+
 test "hidden shows only the commands that have two different files" with scenarios {
   with_lab("bench a /gen2:/current:/gen1\nbench b /gen3:/gen2:/current", () => {
     expect_output("hidden lab", 1, """

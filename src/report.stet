@@ -1,7 +1,8 @@
 // Words what a survey shows.
 import ./lab { Bench }
+import ./launch
 import ./quoting { quote }
-import ./survey { Copies, Entry, FolderState, Role, Survey, Target }
+import ./survey { Entry, FolderState, Survey }
 
 // `has_findings` means that something needs a person's attention, and sets the exit code.
 pub data Report { text: Text = "", has_findings: Bool = false }
@@ -18,7 +19,7 @@ pub fn which(survey: Survey, benches: [Bench], named: [Text]) -> Report {
         continue
       }
 
-      report.add_command(name, copies, bench.folders)
+      report.add_command(survey, name, bench.folders)
       if not named.is_empty() and copies.winner(bench.folders) is none {
         report.has_findings = true
       }
@@ -35,9 +36,7 @@ pub fn hidden(survey: Survey, benches: [Bench]) -> Report {
   for bench in benches {
     report.add_heading(bench)
     hiding = names.filter(name => survey.commands[name].hides_a_copy(bench.folders))
-    for name in hiding {
-      report.add_command(name, survey.commands[name], bench.folders)
-    }
+    for name in hiding { report.add_command(survey, name, bench.folders) }
 
     if hiding.is_empty() {
       report.text.add("  no hidden copies\n")
@@ -78,12 +77,16 @@ fn Report.add_row(edit self, label: Str, detail: Str) {
   @text.add("    {label.pad_end(8)} {detail}\n")
 }
 
-fn Report.add_command(edit self, name: Str, copies: Copies, folders: [Text]) {
+fn Report.add_command(edit self, survey: Survey, name: Str, folders: [Text]) {
+  copies = survey.commands[name]
   @text.add("  {quote(name)}\n")
   for at, folder in folders {
     entry = copies.by_folder.get(folder) else continue
     match copies.role(folders, at) else panic("every entry has a role") {
-      :wins => @add_row("wins", route(entry))
+      :wins => {
+        @add_row("wins", route(entry))
+        @add_launch(survey, folders, entry)
+      }
       :hidden => @add_row("hidden", route(entry))
       :same_file_as(earlier) => @add_row("same", "{route(entry)} (the file at {quote(earlier)})")
       :skipped => @add_row("skipped", "{route(entry)} ({defect(entry)})")
@@ -91,6 +94,28 @@ fn Report.add_command(edit self, name: Str, copies: Copies, folders: [Text]) {
   }
 
   if copies.winner(folders) is none { @text.add("    not found\n") }
+}
+
+// Adds a row for each of the winner's interpreters, and one for anything that goes wrong.
+fn Report.add_launch(edit self, survey: Survey, folders: [Text], winner: Entry) {
+  started = launch.follow(survey, folders, winner)
+  for interpreter in started.interpreters { @add_row("  via", route(interpreter)) }
+  if started.cannot_start() { @has_findings = true }
+
+  last = started.interpreters.last() else winner
+  path = quote(last.path)
+  remark = match started.ending {
+    :starts => return
+    :blocked => "{path}: {defect(last)}"
+    :not_found(name) => "env finds no usable {quote(name)} on this search list"
+    :too_deep => "scripts are nested more deeply than Linux allows"
+    :endless => "env starts the same script over and over"
+    :no_format => "{path} is neither ELF nor a #! script, so a shell reads the command itself"
+    :unreadable => "{path} can't be read, so any interpreter that it has is unknown"
+    :unclear_env => "what env starts is unknown, since it's given options, quotes or variables"
+  }
+
+  @add_row(if started.cannot_start() { "  fails" } else { "  note" }, remark)
 }
 
 // Returns the entry's path, and each link after it.

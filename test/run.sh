@@ -16,10 +16,11 @@ expect() {
 
 # Each of these leaves a mark if it's run.
 tool() {
-  printf '#!/bin/sh\ntouch "%s/was-run"\n' "$top" > "$1"
+  printf '#!%s/sh\ntouch "%s/was-run"\n' "$top" "$top" > "$1"
   chmod 755 "$1"
 }
 
+cp /bin/sh sh
 mkdir broken plain pipe folder folder/cc real hard other
 ln -s gone broken/cc
 tool plain/cc
@@ -35,12 +36,14 @@ expect 0 which lab <<'END'
 bench a
   $'caf\xe9\x0awins'
     wins     $'/other/caf\xe9\x0awins'
+      via    /sh
   cc
     skipped  /broken/cc -> /broken/gone (broken link)
     skipped  /plain/cc (no execute permission)
     skipped  /pipe/cc (not a regular file)
     skipped  /folder/cc (not a regular file)
     wins     /real/cc
+      via    /sh
     same     /hard/cc (the file at /real/cc)
     hidden   /other/cc
 END
