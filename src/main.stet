@@ -21,10 +21,11 @@ data Options {
 type Action =
   | which(lab: cli.FileOrDash, commands: List<CommandName>)  // show the winner and the other copies
   | hidden(lab: cli.FileOrDash)  // show the commands whose winner hides a different file
+  | diff(lab: cli.FileOrDash)  // show the commands that differ between benches
 
 Options is cli.Cli { benches as "-b --bench NAME", action as "COMMAND" }
 
-type Refusal = no_benches | unknown_bench(Text)
+type Refusal = no_benches | unknown_bench(Text) | nothing_to_compare
 
 // Leaves out the benches that weren't chosen, so that their folders aren't surveyed.
 fn read_lab(file: cli.FileOrDash, chosen: [Text]) -> Lab {
@@ -55,6 +56,11 @@ fn run(options: Options) -> Report {
       benches = read_lab(file, options.benches).benches
       report.hidden(take_survey(benches, []), benches)
     }
+    :diff(file) => {
+      benches = read_lab(file, options.benches).benches
+      if benches.size < 2 { fail Refusal.nothing_to_compare }
+      report.differences(take_survey(benches, []), benches)
+    }
   }
 }
 
@@ -69,6 +75,7 @@ fn main() -> u8 {
       BadLine(bad) => "line {bad.line_number}: {bad.mistake.message}"
       Refusal(:no_benches) => "the lab file has no bench"
       Refusal(:unknown_bench(name)) => "the lab file has no bench named {quote(name)}"
+      Refusal(:nothing_to_compare) => "diff needs at least two benches"
       io.Error(e) => "{e}"
     })
   }

@@ -120,6 +120,49 @@ test "hidden shows only the commands that have two different files" with scenari
   })
 }
 
+test "diff groups the benches that run the same file, by whatever path" with scenarios {
+  with_lab("bench a /gen2\nbench b /gen1:/gen2\nbench c /gen3:/current", () => {
+    expect_output("diff lab", 1, """
+      cc
+        on a, c
+          wins     /gen2/cc -> /gen2/cc-2
+        on b
+          wins     /gen1/cc
+      flash
+        on a, c
+          not found
+        on b
+          wins     /gen1/flash
+      """)
+    expect_output("diff lab -b a -b c", 0, "no differences")
+  })
+}
+
+test "diff shows one script that gets different interpreters" with scenarios {
+  with_lab("bench a /scripts:/py2:/py3\nbench b /scripts:/py3:/py2", () => {
+    for path in ["/bin/env", "/py2/python", "/py3/python"] { make_program(path) }
+    make_file("/scripts/sign", "#!/bin/env python\n")
+    make_file("/scripts/pinned", "#!/py2/python\n")
+
+    expect_output("diff lab", 1, """
+      python
+        on a
+          wins     /py2/python
+        on b
+          wins     /py3/python
+      sign
+        on a
+          wins     /scripts/sign
+            via    /bin/env
+            via    /py2/python
+        on b
+          wins     /scripts/sign
+            via    /bin/env
+            via    /py3/python
+      """)
+  })
+}
+
 test "relative and missing folders get a warning" with scenarios {
   with_lab("bench a /gone::/gen1/cc", () => {
     make_program("cc")
@@ -141,6 +184,7 @@ test "a bad lab file or command line exits with 2" with scenarios {
     expect_refusal("which -", "# empty", "the lab file has no bench")
     expect_refusal("which -", "\nbench 'a", "line 2: a quote or an escape isn't complete")
     expect_refusal("which lab -b x", "", "the lab file has no bench named x")
+    expect_refusal("diff lab -b old", "", "diff needs at least two benches")
     expect run_command("which lab /gen1/cc").exit_code == 2
   })
 }

@@ -1,6 +1,7 @@
 // Words what a survey shows.
 import ./lab { Bench }
 import ./launch
+import ./outcome
 import ./quoting { quote }
 import ./survey { Entry, FolderState, Survey }
 
@@ -48,6 +49,29 @@ pub fn hidden(survey: Survey, benches: [Bench]) -> Report {
   report
 }
 
+// Shows the commands that don't come to the same files on every bench. Benches that agree are shown
+// together, with the paths that the first of them uses.
+pub fn differences(survey: Survey, benches: [Bench]) -> Report {
+  var report = Report {}
+  for name in survey.commands.keys().sorted() {
+    var groups = Map<outcome.Outcome, List<Size>>()
+    for at, bench in benches {
+      groups.get_or_insert(outcome.of(survey, bench.folders, name), []).push(at)
+    }
+
+    if groups.size < 2 { continue }
+    report.has_findings = true
+    report.text.add("{quote(name)}\n")
+    for _, group in groups {
+      report.text.add("  on {group.map(at => quote(benches[at].name)).join(", ")}\n")
+      report.add_winner("wins", survey, name, benches[group[0]].folders)
+    }
+  }
+
+  if not report.has_findings { report.text.add("no differences\n") }
+  report
+}
+
 // Returns a line for each way in which a folder may not be searched as its owner expects.
 pub fn folder_warnings(survey: Survey) -> List<Text> {
   var warnings = List<Text>()
@@ -83,21 +107,24 @@ fn Report.add_command(edit self, survey: Survey, name: Str, folders: [Text]) {
   for at, folder in folders {
     entry = copies.by_folder.get(folder) else continue
     match copies.role(folders, at) else panic("every entry has a role") {
-      :wins => {
-        @add_row("wins", route(entry))
-        @add_launch(survey, folders, entry)
-      }
+      :wins => @add_winner("wins", survey, name, folders)
       :hidden => @add_row("hidden", route(entry))
       :same_file_as(earlier) => @add_row("same", "{route(entry)} (the file at {quote(earlier)})")
       :skipped => @add_row("skipped", "{route(entry)} ({defect(entry)})")
     }
   }
 
-  if copies.winner(folders) is none { @text.add("    not found\n") }
+  if copies.winner(folders) is none { @add_not_found() }
 }
 
-// Adds a row for each of the winner's interpreters, and one for anything that goes wrong.
-fn Report.add_launch(edit self, survey: Survey, folders: [Text], winner: Entry) {
+fn Report.add_not_found(edit self) { @text.add("    not found\n") }
+
+// Adds a row for the winner, one for each of its interpreters, and one for anything that goes
+// wrong.
+fn Report.add_winner(edit self, label: Str, survey: Survey, name: Str, folders: [Text]) {
+  winner = survey.commands[name].winner(folders) else return @add_not_found()
+  @add_row(label, route(winner))
+
   started = launch.follow(survey, folders, winner)
   for interpreter in started.interpreters { @add_row("  via", route(interpreter)) }
   if started.cannot_start() { @has_findings = true }
@@ -107,7 +134,7 @@ fn Report.add_launch(edit self, survey: Survey, folders: [Text], winner: Entry) 
   remark = match started.ending {
     :starts => return
     :blocked => "{path}: {defect(last)}"
-    :not_found(name) => "env finds no usable {quote(name)} on this search list"
+    :not_found(sought) => "env finds no usable {quote(sought)} on this search list"
     :too_deep => "scripts are nested more deeply than Linux allows"
     :endless => "env starts the same script over and over"
     :no_format => "{path} is neither ELF nor a #! script, so a shell reads the command itself"

@@ -1,0 +1,13 @@
+// What typing a command comes to on one search list, in a form that can be compared.
+import ./launch { Ending }
+import ./survey { FileId, Survey }
+
+// This has no paths in it, so two paths to one file make no difference.
+pub type Outcome = not_found | runs(file: FileId, interpreters: List<FileId?>, ending: Ending)
+
+pub fn of(survey: Survey, folders: [Text], name: Str) -> Outcome {
+  winner = survey.commands[name].winner(folders) else return :not_found
+  file = winner.executable() else panic("a winner can be executed")
+  started = launch.follow(survey, folders, winner)
+  :runs(file, started.interpreters.map(entry => entry.executable()), started.ending)
+}
