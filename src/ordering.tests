@@ -1,0 +1,61 @@
+// With so few folders, generated demands often clash, and every order can be tried.
+type Part = absent | holder | rival
+type Row = [Part; 4]
+type Rows = List<Row> where it.size <= 8
+
+const four: List<Text> = ["a", "b", "c", "d"]
+
+// The folders are single letters, so "ab" is two of them.
+fn letters(text: Str) -> List<Text> { text.chars.map(char => "{char}") }
+
+fn demand(holders: Str, rivals: Str) -> Demand {
+  Demand { holders: letters(holders), rivals: letters(rivals) }
+}
+
+fn demand_of(row: Row) -> Demand {
+  var result = demand("", "")
+  for at, part in row {
+    if part is :holder { result.holders.push(four[at]) }
+    if part is :rival { result.rivals.push(four[at]) }
+  }
+
+  result
+}
+
+fn all_orders(folders: [Text]) -> List<List<Text>> {
+  if folders.is_empty() { return [[]] }
+  folders.flat_map(first => {
+    all_orders(folders.filter(other => other != first)).map(rest => [first] + rest)
+  })
+}
+
+// Searches as a shell does.
+fn satisfies(order: [Text], demands: [Demand]) -> Bool {
+  demands.all(each_demand => {
+    first = order.first_where(folder => {
+      each_demand.holders.has(folder) or each_demand.rivals.has(folder)
+    })
+
+    first is some(folder) and each_demand.holders.has(folder)
+  })
+}
+
+fn is_possible(demands: [Demand]) -> Bool {
+  all_orders(four).any(order => satisfies(order, demands))
+}
+
+test "a rival waits only until a holder is placed" {
+  expect arrange(four, [demand("c", "a")]) == letters("bcad")
+}
+
+test "a second holder breaks what would be a cycle" {
+  expect arrange(four, [demand("a", "b"), demand("b", "a")]) is none
+  expect arrange(four, [demand("a", "b"), demand("bd", "a")]) == letters("cdab")
+}
+
+test "a demand that no folder holds can't be met" { expect arrange(four, [demand("", "")]) is none }
+
+test "arrange gives the first order that works, so one that works already is kept" (rows: Rows) {
+  demands = rows.map(row => demand_of(row))
+  expect arrange(four, demands) == all_orders(four).first_where(order => satisfies(order, demands))
+}
