@@ -57,6 +57,50 @@ pub fn arrange(folders: [Text], demands: [Demand]) -> List<Text>? {
   none
 }
 
+pub fn pick(demands: [Demand], positions: [Int]) -> List<Demand> {
+  positions.map(at => demands[at])
+}
+
+// Returns groups of demands that can't be met together, as positions in `demands`. No two groups
+// share a demand, and those that are in no group can all be met.
+pub fn contradictions(folders: [Text], demands: [Demand]) -> List<List<Int>> {
+  claim every group in result { is_impossible(folders, pick(demands, group)) }
+
+  var groups = List<List<Int>>(), rest = List.filled_by(demands.size, at => at)
+  while arrange(folders, pick(demands, rest)) is none {
+    group = narrow(folders, demands, rest)
+    rest.retain(at => not group.has(at))
+    groups.push(group)
+  }
+
+  groups
+}
+
+// Given `suspects` that can't all be met, returns a part of them that can't be either, but could
+// without any one of its demands. Each round bisects for the first suspect that tips the balance,
+// which has to be in the group, and drops the suspects after it.
+fn narrow(folders: [Text], demands: [Demand], take suspects: List<Int>) -> List<Int> {
+  claim is_impossible(folders, pick(demands, result))
+
+  var group = List<Int>()
+  while arrange(folders, pick(demands, group)) is not none {
+    var possible = 0, impossible = suspects.size
+    while impossible - possible > 1 {
+      middle = (possible + impossible) / 2
+      if arrange(folders, pick(demands, group) + pick(demands, suspects[..middle])) is none {
+        impossible = middle
+      } else {
+        possible = middle
+      }
+    }
+
+    group.insert(0, suspects[possible])
+    suspects.truncate(possible)
+  }
+
+  group
+}
+
 // If every holder for some demands is also a rival in one of them, the first of those holders to
 // appear breaks that one.
 proof fn deadlock_is_final(order: [Text], demands: [Demand], stuck: [Int]) {

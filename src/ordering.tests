@@ -59,3 +59,30 @@ test "arrange gives the first order that works, so one that works already is kep
   demands = rows.map(row => demand_of(row))
   expect arrange(four, demands) == all_orders(four).first_where(order => satisfies(order, demands))
 }
+
+test "a contradiction leaves out the demands that play no part in it" {
+  demands = [
+    demand("a", "b"),
+    demand("d", "a"),
+    demand("b", "c"),
+    demand("", "d"),
+    demand("c", "a"),
+  ]
+  expect contradictions(four, demands) == [[3], [0, 2, 4]]
+}
+
+test "each demand in a contradiction is needed, and the rest can be met" (rows: Rows) {
+  demands = rows.map(row => demand_of(row))
+  var rest = List.filled_by(demands.size, at => at)
+  for group in contradictions(four, demands) {
+    expect not is_possible(pick(demands, group))
+    for spared in group {
+      expect rest.has(spared)
+      expect is_possible(pick(demands, group.filter(at => at != spared)))
+    }
+
+    rest.retain(at => not group.has(at))
+  }
+
+  expect is_possible(pick(demands, rest))
+}
