@@ -1,9 +1,14 @@
 // Makes a survey of the lab's folders.
 import ./disk
+import ./lab { Want }
 import ./survey { Copies, Entry, Survey }
 
 // Something that the survey has to cover.
 pub type Lead = command(Text) | path(Text)
+
+pub fn leads_of(wants: [Want]) -> List<Lead> {
+  wants.flat_map(want => [Lead.command(want.command), :path(want.path)])
+}
 
 // Surveys every command in the folders, all that's in `asked`, and the interpreters of them all.
 pub fn survey(folders: [Text], asked: [Lead]) -> Survey {

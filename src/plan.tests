@@ -1,0 +1,51 @@
+import system { Disk, FakeDisk, Fs }
+import unix { FileControl, FileInfo }
+import ./fixtures { make_link, make_program }
+import ./lab { CommandName }
+import ./scan
+
+with Fs, Disk, FileInfo, FileControl = FakeDisk.new()
+
+fn want(command: CommandName, path: Str) -> Want { Want { command, path, line_number: 1 } }
+
+fn plan_for(folders: [Text], wants: [Want]) -> Plan {
+  propose(scan.survey(folders, scan.leads_of(wants)), folders, wants)
+}
+
+fn make_two_generations() {
+  for path in ["/a/cc", "/a/ld", "/b/cc", "/b/ld"] { make_program(path) }
+}
+
+test "a want may name its file by any path" {
+  make_two_generations()
+  make_link("/elsewhere/compiler", "/b/cc")
+  expect plan_for(["/a", "/b"], [want("cc", "/elsewhere/compiler"), want("cc", "/b/cc")])
+    == :order(["/b", "/a"])
+}
+
+test "wants for two copies of one command contradict each other" {
+  make_two_generations()
+  wants: List<Want> = [want("cc", "/a/cc"), want("cc", "/b/cc")]
+  expect plan_for(["/a", "/b"], wants) == :contradictions([wants])
+}
+
+test "a link in a third folder settles a contradiction" {
+  make_two_generations()
+  make_link("/c/cc", "/a/cc")
+  wants: List<Want> = [want("cc", "/a/cc"), want("ld", "/b/ld")]
+
+  expect plan_for(["/a", "/b"], wants) == :contradictions([wants])
+  expect plan_for(["/a", "/b", "/c"], wants) == :order(["/c", "/b", "/a"])
+}
+
+test "a copy that can't win is no rival, and can't be wanted" {
+  make_link("/broken/cc", "gone")
+  make_program("/plain/cc", mode: 0o644)
+  make_program("/good/cc")
+  make_program("/off_the_list/cc")
+  folders: List<Text> = ["/broken", "/plain", "/good"]
+  expect plan_for(folders, [want("cc", "/good/cc")]) == :order(folders)
+
+  hopeless = want("cc", each("/broken/cc", "/plain/cc", "/gone/cc", "/good", "/off_the_list/cc"))
+  expect plan_for(folders, [hopeless]) == :contradictions([[hopeless]])
+}
