@@ -17,8 +17,8 @@ pub type Ending =
 // `interpreters` is in the order that they're loaded, and includes env itself.
 pub data Launch { interpreters: List<Entry> = [], ending: Ending }
 
-pub fn Launch.cannot_start(self) -> Bool {
-  match @ending {
+pub fn Ending.is_failure(self) -> Bool {
+  match self {
     :blocked | :not_found(_) | :too_deep | :endless => true
     :starts | :no_format | :unreadable | :unclear_env => false
   }

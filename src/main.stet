@@ -22,10 +22,11 @@ type Action =
   | which(lab: cli.FileOrDash, commands: List<CommandName>)  // show the winner and the other copies
   | hidden(lab: cli.FileOrDash)  // show the commands whose winner hides a different file
   | diff(lab: cli.FileOrDash)  // show the commands that differ between benches
+  | order(lab: cli.FileOrDash)  // propose an order of folders that gives the wanted copies
 
 Options is cli.Cli { benches as "-b --bench NAME", action as "COMMAND" }
 
-type Refusal = no_benches | unknown_bench(Text) | nothing_to_compare
+type Refusal = no_benches | no_wants | unknown_bench(Text) | nothing_to_compare
 
 // Leaves out the benches that weren't chosen, so that their folders aren't surveyed.
 fn read_lab(file: cli.FileOrDash, chosen: [Text]) -> Lab {
@@ -61,6 +62,11 @@ fn run(options: Options) -> Report {
       if benches.size < 2 { fail Refusal.nothing_to_compare }
       report.differences(take_survey(benches, []), benches)
     }
+    :order(file) => {
+      Lab { benches, wants } = read_lab(file, options.benches)
+      if wants.is_empty() { fail Refusal.no_wants }
+      report.orders(take_survey(benches, scan.leads_of(wants)), benches, wants)
+    }
   }
 }
 
@@ -74,6 +80,7 @@ fn main() -> u8 {
     return report_error(2, match failure {
       BadLine(bad) => "line {bad.line_number}: {bad.mistake.message}"
       Refusal(:no_benches) => "the lab file has no bench"
+      Refusal(:no_wants) => "the lab file wants nothing"
       Refusal(:unknown_bench(name)) => "the lab file has no bench named {quote(name)}"
       Refusal(:nothing_to_compare) => "diff needs at least two benches"
       io.Error(e) => "{e}"

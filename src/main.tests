@@ -163,6 +163,70 @@ test "diff shows one script that gets different interpreters" with scenarios {
   })
 }
 
+test "order proposes a search list, and shows all that it changes" with scenarios {
+  with_lab("{two_benches}want cc /gen2/cc-2", () => {
+    make_program("/gen1/ld")
+    expect_output("order lab", 0, """
+      bench old
+        use PATH=/gen2:/gen1:/current
+        wanted cc
+          was      /gen1/cc
+          wins     /gen2/cc -> /gen2/cc-2
+        also changes ld
+          was      /gen1/ld
+          wins     /gen2/ld
+      bench new
+        keep PATH=/gen3:/current:/gen1
+        wanted cc
+          wins     /current/cc -> /gen2/cc-2
+      """)
+  })
+}
+
+test "order shows each contradiction, and each want that can't be met at all" with scenarios {
+  lab_text = """
+    bench a /gen3:/gen1:/gen2:/current
+    want flash /gen1/flash
+    want cc /gen1/cc
+    want ld /gen2/ld
+    want cc /gen3/cc
+    want gdb /gen1/flash
+    """
+
+  with_lab(lab_text, () => {
+    make_program("/gen1/ld")
+    expect_output("order lab", 1, """
+      bench a
+        these wants contradict each other
+          line 3: want cc /gen1/cc
+            needs /gen1 before /gen2 and /current
+          line 4: want ld /gen2/ld
+            needs /gen2 or /current before /gen1
+        this want can't be met
+          line 5: want cc /gen3/cc
+            /gen3/cc -> /gen3/cc-3 (broken link)
+        this want can't be met
+          line 6: want gdb /gen1/flash
+            none of this bench's folders has that file as gdb
+      """)
+  })
+}
+
+test "order exits with 1 if a wanted copy wins but can't start" with scenarios {
+  with_lab("bench a /gen1:/scripts\nwant cc /scripts/cc", () => {
+    make_file("/scripts/cc", "#!/gone\n")
+    expect_output("order lab", 1, """
+      bench a
+        use PATH=/scripts:/gen1
+        wanted cc
+          was      /gen1/cc
+          wins     /scripts/cc
+            via    /gone
+            fails  /gone: no such file
+      """)
+  })
+}
+
 test "relative and missing folders get a warning" with scenarios {
   with_lab("bench a /gone::/gen1/cc", () => {
     make_program("cc")
@@ -185,6 +249,7 @@ test "a bad lab file or command line exits with 2" with scenarios {
     expect_refusal("which -", "\nbench 'a", "line 2: a quote or an escape isn't complete")
     expect_refusal("which lab -b x", "", "the lab file has no bench named x")
     expect_refusal("diff lab -b old", "", "diff needs at least two benches")
+    expect_refusal("order lab", "", "the lab file wants nothing")
     expect run_command("which lab /gen1/cc").exit_code == 2
   })
 }

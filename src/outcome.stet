@@ -11,3 +11,6 @@ pub fn of(survey: Survey, folders: [Text], name: Str) -> Outcome {
   started = launch.follow(survey, folders, winner)
   :runs(file, started.interpreters.map(entry => entry.executable()), started.ending)
 }
+
+// Whether there's a winner that's known not to start.
+pub fn Outcome.is_broken(self) -> Bool { self is :runs(_, _, ending) and ending.is_failure() }

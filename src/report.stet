@@ -1,7 +1,8 @@
 // Words what a survey shows.
-import ./lab { Bench }
+import ./lab { Bench, Want }
 import ./launch
 import ./outcome
+import ./plan
 import ./quoting { quote }
 import ./survey { Entry, FolderState, Survey }
 
@@ -21,7 +22,8 @@ pub fn which(survey: Survey, benches: [Bench], named: [Text]) -> Report {
       }
 
       report.add_command(survey, name, bench.folders)
-      if not named.is_empty() and copies.winner(bench.folders) is none {
+      found = outcome.of(survey, bench.folders, name)
+      if found.is_broken() or (found is :not_found and not named.is_empty()) {
         report.has_findings = true
       }
     }
@@ -69,6 +71,23 @@ pub fn differences(survey: Survey, benches: [Bench]) -> Report {
   }
 
   if not report.has_findings { report.text.add("no differences\n") }
+  report
+}
+
+// Shows an order for each bench and all that it changes, or else why there's none.
+pub fn orders(survey: Survey, benches: [Bench], wants: [Want]) -> Report {
+  var report = Report {}
+  for bench in benches {
+    report.add_heading(bench)
+    match plan.propose(survey, bench.folders, wants) {
+      :order(order) => report.add_order(survey, bench.folders, order, wants)
+      :contradictions(groups) => {
+        report.has_findings = true
+        for group in groups { report.add_contradiction(survey, bench.folders, group) }
+      }
+    }
+  }
+
   report
 }
 
@@ -127,7 +146,6 @@ fn Report.add_winner(edit self, label: Str, survey: Survey, name: Str, folders: 
 
   started = launch.follow(survey, folders, winner)
   for interpreter in started.interpreters { @add_row("  via", route(interpreter)) }
-  if started.cannot_start() { @has_findings = true }
 
   last = started.interpreters.last() else winner
   path = quote(last.path)
@@ -142,7 +160,55 @@ fn Report.add_winner(edit self, label: Str, survey: Survey, name: Str, folders: 
     :unclear_env => "what env starts is unknown, since it's given options, quotes or variables"
   }
 
-  @add_row(if started.cannot_start() { "  fails" } else { "  note" }, remark)
+  @add_row(if started.ending.is_failure() { "  fails" } else { "  note" }, remark)
+}
+
+fn Report.add_order(edit self, survey: Survey, current: [Text], order: [Text], wants: [Want]) {
+  @text.add(if order == current { "  keep" } else { "  use" })
+  @text.add(" PATH={quote(order.join(":"))}\n")
+
+  wanted = Set.of(wants.map(want => Text(want.command)))
+  others = survey.commands.keys().filter(name => not wanted.has(name)).sorted()
+  for name in wanted.keys() + others {
+    after = outcome.of(survey, order, name)
+    has_changed = after != outcome.of(survey, current, name)
+    if not has_changed and not wanted.has(name) { continue }
+
+    @text.add("  {if wanted.has(name) { "wanted" } else { "also changes" }} {quote(name)}\n")
+    if has_changed { @add_winner("was", survey, name, current) }
+    @add_winner("wins", survey, name, order)
+    if after.is_broken() { @has_findings = true }
+  }
+}
+
+fn Report.add_contradiction(edit self, survey: Survey, folders: [Text], group: [Want]) {
+  if group is [want] {
+    @text.add("  this want can't be met\n")
+    entry = survey.paths[want.path]
+    return @add_want(
+      want,
+      if entry.executable() is none {
+        "{route(entry)} ({defect(entry)})"
+      } else {
+        "none of this bench's folders has that file as {quote(want.command)}"
+      },
+    )
+  }
+
+  // Only the rivals that another of these wants needs first are part of the contradiction.
+  @text.add("  these wants contradict each other\n")
+  demands = group.map(want => plan.demand_of(survey, folders, want))
+  needed = Set.of(demands.flat_map(demand => demand.holders))
+  for at, demand in demands {
+    holders = demand.holders.map(folder => quote(folder))
+    rivals = demand.rivals.filter(folder => needed.has(folder)).map(folder => quote(folder))
+    @add_want(group[at], "needs {holders.join(" or ")} before {rivals.join(" and ")}")
+  }
+}
+
+fn Report.add_want(edit self, want: Want, remark: Str) {
+  @text.add("    line {want.line_number}: want {quote(want.command)} {quote(want.path)}\n")
+  @text.add("      {remark}\n")
 }
 
 // Returns the entry's path, and each link after it.
