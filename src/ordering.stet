@@ -57,6 +57,35 @@ pub fn arrange(folders: [Text], demands: [Demand]) -> List<Text>? {
   none
 }
 
+// Like `arrange`, but also meets each preference that can be met along with the earlier ones.
+pub fn arrange_preferring(
+  folders: [Text],
+  demands: [Demand],
+  preferences: [Demand],
+) -> List<Text>? {
+  claim if result is some(order) { is_permutation(order, folders) and meets_all(order, demands) }
+  claim if result is none { is_impossible(folders, demands) }
+
+  var order = try arrange(folders, demands), accepted = copy demands
+  for preference in preferences {
+    invariant accepted.size >= demands.size and accepted[..demands.size] == demands
+    invariant is_permutation(order, folders) and meets_all(order, demands)
+
+    accepted.push(preference)
+    if is_met(order, preference) { continue }
+    if arrange(folders, accepted) is some(better) { order = better } else { _ = accepted.pop() }
+  }
+
+  order
+}
+
+fn is_met(order: [Text], demand: Demand) -> Bool {
+  claim result == meets(order, demand)
+
+  first_rival = order.find_where(folder => demand.rivals.has(folder)) else order.size
+  order[..first_rival].any(folder => demand.holders.has(folder))
+}
+
 pub fn pick(demands: [Demand], positions: [Int]) -> List<Demand> {
   positions.map(at => demands[at])
 }

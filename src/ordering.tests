@@ -86,3 +86,22 @@ test "each demand in a contradiction is needed, and the rest can be met" (rows: 
 
   expect is_possible(pick(demands, rest))
 }
+
+test "a preference is given up only if it can't be met with those before it" (
+  required: Rows,
+  preferred: Rows,
+) {
+  var accepted = required.map(row => demand_of(row))
+  preferences = preferred.map(row => demand_of(row))
+  order = arrange_preferring(four, accepted, preferences) else {
+    expect not is_possible(accepted)
+    return
+  }
+
+  for preference in preferences {
+    accepted.push(preference)
+    if not is_possible(accepted) { _ = accepted.pop() }
+  }
+
+  expect order == all_orders(four).first_where(other => satisfies(other, accepted))
+}

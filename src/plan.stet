@@ -36,12 +36,25 @@ pub fn propose(survey: Survey, folders: [Text], wants: [Want]) -> Plan {
   }
 
   demands = wants.map(want => demand_of(survey, folders, want))
-  order = ordering.arrange(folders, demands) else {
+  order = ordering.arrange_preferring(folders, demands, current_winners(survey, folders)) else {
     groups = ordering.contradictions(folders, demands)
     return :contradictions(groups.map(group => group.map(at => wants[at])))
   }
 
   :order(order)
+}
+
+// Returns the demands that would leave every command with the copy that it has now. Those that
+// speak for the most commands come first.
+fn current_winners(survey: Survey, folders: [Text]) -> List<Demand> {
+  var counts = Map<Demand, Int>()
+  for name in survey.commands.keys().sorted() {
+    copies = survey.commands[name]
+    demand = demand_for(copies, folders, copies.winning_file(folders) else continue)
+    if not demand.rivals.is_empty() { counts.increment(demand) }
+  }
+
+  counts.keys().sorted_by(demand => -counts[demand])
 }
 
 pub fn demand_of(survey: Survey, folders: [Text], want: Want) -> Demand {

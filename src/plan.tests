@@ -49,3 +49,19 @@ test "a copy that can't win is no rival, and can't be wanted" {
   hopeless = want("cc", each("/broken/cc", "/plain/cc", "/gone/cc", "/good", "/off_the_list/cc"))
   expect plan_for(folders, [hopeless]) == :contradictions([[hopeless]])
 }
+
+test "a command that nobody asked about keeps its copy if it can" {
+  for path in ["/a/cc", "/a/make", "/b/make", "/c/cc"] { make_program(path) }
+  expect plan_for(["/a", "/b", "/c"], [want("cc", "/c/cc")]) == :order(["/c", "/a", "/b"])
+}
+
+test "where some commands have to change, the larger group is kept" {
+  for path in ["/a/cc", "/c/cc", "/a/ar", "/b/ar"] { make_program(path) }
+  for path in ["/b/ld", "/c/ld", "/b/nm", "/c/nm"] { make_program(path) }
+  expect plan_for(["/a", "/b", "/c"], [want("cc", "/c/cc")]) == :order(["/b", "/c", "/a"])
+}
+
+test "an order that already gives the wanted copies is kept" {
+  make_two_generations()
+  expect plan_for(["/b", "/a"], [want("cc", "/b/cc")]) == :order(["/b", "/a"])
+}
