@@ -1,0 +1,139 @@
+#!/usr/bin/env python3
+"""Builds random labs, and compares the program's answers with what bash, env and Linux really do.
+
+This script runs the tools that it makes, to learn the truth. Each of them prints its own path.
+"""
+import itertools
+import os
+import random
+import shlex
+import shutil
+import subprocess
+import sys
+
+PROGRAM = os.environ["PROGRAM"]
+BASH, ENV, SH = shutil.which("bash"), shutil.which("env"), shutil.which("sh")
+NAMES = ["cc", "ld", "py", "tcl"]
+
+
+def write_tool(path, first_line, mode=0o755):
+    with open(path, "w") as file:
+        file.write(f"{first_line}\necho {shlex.quote(path)}\n")
+    os.chmod(path, mode)
+
+
+def make_folders(rng, top):
+    folders = [f"{top}/gen{number}" for number in range(4)]
+    for folder in folders:
+        os.makedirs(folder)
+
+    for folder, name in itertools.product(folders, NAMES):
+        path = f"{folder}/{name}"
+        other = f"{rng.choice(folders)}/{rng.choice([name, rng.choice(NAMES)])}"
+        kind = rng.choice(["plain"] * 4 + ["script"] * 3 + ["link"] * 2 + ["hard", "dud", "none"])
+        if kind == "plain":
+            write_tool(path, f"#!{SH}")
+        elif kind == "script":
+            sought = rng.choice(NAMES[2:])
+            write_tool(path, rng.choice([
+                f"#!{other}", f"#! {other}\t-x ", f"#!{SH}\r", "# no interpreter",
+                f"#!{ENV} {sought}", f"#!{ENV} {sought} ", f"#!{ENV} {sought} -u",
+                f"#!{ENV} -S A=1 {sought} -u", f"#!{ENV} {other}",
+            ]))
+        elif kind == "link":
+            os.symlink(rng.choice([other, os.path.relpath(other, folder)]), path)
+        elif kind == "hard" and os.path.isfile(other):
+            os.link(os.path.realpath(other), path)
+        elif kind == "dud":
+            rng.choice([os.mkdir, lambda path: write_tool(path, f"#!{SH}", 0o644)])(path)
+
+    os.symlink(rng.choice(folders), f"{top}/current")
+    return folders + [f"{top}/current"]
+
+
+def inspect(lab, command, *names):
+    result = subprocess.run([PROGRAM, command, "-", *names], input=lab, text=True, capture_output=True)
+    assert result.returncode in (0, 1) and not result.stderr, result
+    return result.stdout
+
+
+def bench_line(folders):
+    return f"bench b {shlex.quote(':'.join(folders))}\n"
+
+
+def check_which(folders, name):
+    report = inspect(bench_line(folders), "which", name)
+    rows = [line.split() for line in report.splitlines()[2:]]
+    labels = [row[0] for row in rows]
+    chain = [row[1] for row in rows if row[0] in ("wins", "via")]
+    assert (chain[0] if chain else None) == shutil.which(name, path=":".join(folders)), report
+
+    copies = [shutil.which(name, path=folder) for folder in folders]
+    files = {os.stat(copy).st_ino for copy in copies if copy}
+    assert labels.count("hidden") == max(len(files) - 1, 0), report
+
+    is_endless = "over and over" in report
+    try:
+        printed = subprocess.run(
+            [BASH, "--norc", "-c", f"exec {name}"], env={"PATH": ":".join(folders)}, text=True,
+            stdin=subprocess.DEVNULL, capture_output=True, timeout=0.1 if is_endless else 60,
+        ).stdout.strip()
+        assert not is_endless, report
+    except subprocess.TimeoutExpired:
+        assert is_endless, report
+        return
+
+    if not chain or "fails" in labels:
+        assert not printed, (report, printed)
+    elif "note" in labels:
+        # A shell reads the file that bash or the last env tried to start.
+        started = [path for before, path in zip([ENV] + chain, chain) if before == ENV]
+        assert os.path.samefile(printed, started[-1]), (report, printed)
+    else:
+        assert chain[-1] == SH and os.path.samefile(printed, chain[-2]), (report, printed)
+
+
+def selects(folders, wants):
+    found = [(shutil.which(name, path=":".join(folders)), path) for name, path in wants]
+    return all(copy and os.path.exists(path) and os.path.samefile(copy, path) for copy, path in found)
+
+
+def check_order(folders, wants):
+    def is_possible(some):
+        return any(selects(order, some) for order in itertools.permutations(folders))
+
+    report = inspect(bench_line(folders) + "".join(f"want {n} {p}\n" for n, p in wants), "order")
+    if "PATH=" in report:
+        order = shlex.split(report.splitlines()[1])[1].removeprefix("PATH=").split(":")
+        assert sorted(order) == sorted(folders) and selects(order, wants), report
+        return
+
+    groups = report.split("\n  th")[1:]
+    assert groups, report
+    for group in groups:
+        blamed = [want for at, want in enumerate(wants) if f"line {at + 2}:" in group]
+        assert not is_possible(blamed), report
+        assert all(map(is_possible, itertools.combinations(blamed, len(blamed) - 1))), report
+
+
+def main():
+    for seed in range(int(sys.argv[1]) if len(sys.argv) > 1 else 150):
+        print("seed", seed)
+        rng = random.Random(seed)
+        folders = make_folders(rng, os.path.abspath(f"lab{seed}"))
+        rng.shuffle(folders)
+        for name in NAMES:
+            check_which(folders, name)
+        names = rng.sample(NAMES, rng.randint(1, 4))
+        check_order(folders, [(name, f"{rng.choice(folders)}/{name}") for name in names])
+
+    # Linux gives up on scripts that are nested too deeply.
+    os.mkdir("nested")
+    interpreter = SH
+    for depth in range(8):
+        write_tool(os.path.abspath(f"nested/depth{depth}"), f"#!{interpreter}")
+        interpreter = os.path.abspath(f"nested/depth{depth}")
+        check_which([os.path.abspath("nested")], f"depth{depth}")
+
+
+main()

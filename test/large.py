@@ -1,0 +1,48 @@
+#!/usr/bin/env python3
+"""Runs each command on a lab far larger than a real one: 60 folders, 10,000 commands, 20 benches."""
+import os
+import random
+import subprocess
+import time
+
+rng = random.Random(1)
+folders = [os.path.abspath(f"gen{number}") for number in range(60)]
+for folder in folders:
+    os.mkdir(folder)
+
+# The copies are scattered, so that few commands ask the same thing of an order.
+holders = {f"tool{number}": rng.sample(folders, rng.randint(1, 6)) for number in range(10_000)}
+for name, places in holders.items():
+    for folder in places:
+        file = os.open(f"{folder}/{name}", os.O_WRONLY | os.O_CREAT, 0o755)
+        os.write(file, b"\x7fELF")
+        os.close(file)
+
+benches = "".join(f"bench b{n} '{':'.join(rng.sample(folders, 60))}'\n" for n in range(20))
+
+
+def inspect(command, wants, exit_code):
+    lab = benches + "".join(f"want {name} '{folder}/{name}'\n" for name, folder in wants.items())
+    start = time.monotonic()
+    result = subprocess.run(
+        [os.environ["PROGRAM"], command, "-"], input=lab, text=True, capture_output=True)
+    print(f"{command} with {len(wants)} wants: {time.monotonic() - start:.1f} s")
+    assert (result.returncode, result.stderr) == (exit_code, ""), result.stderr
+    return result.stdout
+
+
+assert inspect("which", {}, 0).count("    wins ") == 20 * len(holders)
+hidden_copies = sum(len(places) - 1 for places in holders.values())
+assert inspect("hidden", {}, 1).count("    hidden ") == 20 * hidden_copies
+inspect("diff", {}, 1)
+
+# One order gives all of these, so every bench has to get one that does.
+possible = {name: min(holders[name], key=folders.index) for name in list(holders)[:300]}
+lines = [line for line in inspect("order", possible, 0).splitlines() if "PATH=" in line]
+assert len(lines) == 20
+for line in lines:
+    order = line.partition("=")[2].strip("'").split(":")
+    assert all(min(holders[name], key=order.index) == folder for name, folder in possible.items())
+
+clashing = {name: holders[name][0] for name in list(holders)[:300]}
+assert "contradict" in inspect("order", clashing, 1)
