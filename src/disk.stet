@@ -76,8 +76,8 @@ fn may_execute(path: Str) -> Bool {
 // This is only for people to read, and decides nothing. A loop is shown once.
 fn links_from(path: Str) -> List<Text> {
   var links = List<Text>(), current = Text(path)
-  while links.size < max_links and is_link(current) {
-    target = system.decode_file_name(file_details.link_target(path_of(current)))
+  while links.size < max_links {
+    target = read_link(current) else break
     (parent, _) = split_last(current)
     current = with_real_parent(if target.starts_with("/") { target } else { join(parent, target) })
 
@@ -89,13 +89,16 @@ fn links_from(path: Str) -> List<Text> {
   links
 }
 
-fn is_link(path: Str) -> Bool {
-  metadata = file_details.metadata(path_of(path), follow: false) catch e {
-    if is_out_of_reach(e) { return false }
+// Returns none if the path isn't a link that this user may read. One in /proc may be seen, but not
+// read.
+fn read_link(path: Str) -> Text? {
+  {
+    if file_details.metadata(path_of(path), follow: false)?.kind != :link { return none }
+    system.decode_file_name(file_details.link_target(path_of(path)))
+  } catch e {
+    if is_out_of_reach(e) { return none }
     fail e
   }
-
-  metadata?.kind == :link
 }
 
 // A `..` can't just be cut out of the text, since the folder before it may be a link.

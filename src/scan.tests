@@ -59,6 +59,13 @@ test "a loop of links is shown once" {
   expect entry.links == ["/a/cc1", "/a/cc"]
 }
 
+test "a link that can't be read doesn't end the survey" {
+  make_link("/a/cc", "gone")
+  make_program("/b/cc")
+  FileInfo.read_link_in.answer_next(:failed(:denied))
+  expect winner(["/a", "/b"], "cc") == "/b/cc"
+}
+
 test "each folder's state is recorded" {
   make_program("/open/cc")
   make_link("/loop", "loop")
