@@ -92,6 +92,9 @@ fn links_from(path: Str) -> List<Text> {
 // Returns none if the path isn't a link that this user may read. One in /proc may be seen, but not
 // read.
 fn read_link(path: Str) -> Text? {
+  // With a final slash, the path names what's behind the link, but `metadata` ignores that.
+  if path.ends_with("/") { return none }
+
   {
     if file_details.metadata(path_of(path), follow: false)?.kind != :link { return none }
     system.decode_file_name(file_details.link_target(path_of(path)))
@@ -104,6 +107,7 @@ fn read_link(path: Str) -> Text? {
 // A `..` can't just be cut out of the text, since the folder before it may be a link.
 fn with_real_parent(path: Str) -> Text {
   (parent, name) = split_last(path)
+  if name.is_empty() { return path }
   real_parent = io.real_path(path_of(parent)) catch e {
     if is_out_of_reach(e) { return path }
     fail e

@@ -50,6 +50,15 @@ test "a relative link starts from the folder that it's really in" {
     == ["/opt/gen5/libexec/cc", "/opt/gen5/libexec/cc-5"]
 }
 
+test "a link to a file's name with a final slash is broken" {
+  make_program("/real/cc-5")
+  make_link("/real/cc", "cc-5")
+  make_link("/a/cc", "/real/cc/")
+
+  expect survey(["/a"], []).commands["cc"].by_folder["/a"]
+    == Entry { path: "/a/cc", links: ["/real/cc/"], target: :missing }
+}
+
 test "a loop of links is shown once" {
   make_link("/a/cc", "cc1")
   make_link("/a/cc1", "cc")
