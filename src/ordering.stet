@@ -94,9 +94,12 @@ pub fn pick(demands: [Demand], positions: [Int]) -> List<Demand> {
 // share a demand, and those that are in no group can all be met.
 pub fn contradictions(folders: [Text], demands: [Demand]) -> List<List<Int>> {
   claim every group in result { is_impossible(folders, pick(demands, group)) }
+  claim if is_impossible(folders, demands) { not result.is_empty() }
 
   var groups = List<List<Int>>(), rest = List.filled_by(demands.size, at => at)
   while arrange(folders, pick(demands, rest)) is none {
+    invariant not groups.is_empty() or rest == range_list(0, demands.size)
+
     group = narrow(folders, demands, rest)
     rest.retain(at => not group.has(at))
     groups.push(group)

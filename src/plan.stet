@@ -32,6 +32,7 @@ pub fn propose(survey: Survey, folders: [Text], wants: [Want]) -> Plan {
   // group that's blamed too.
   claim if result is :contradictions(groups) {
     cannot_select(survey, folders, wants)
+      and not groups.is_empty()
       and every group in groups { cannot_select(survey, folders, group) }
   }
 

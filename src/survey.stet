@@ -38,6 +38,10 @@ pub fn Entry.executable(self) -> FileId? {
 }
 
 pub fn Copies.executable_in(self, folder: Str) -> FileId? {
+  claim every id: FileId {
+    (result == id) == (@by_folder.get(folder)?.target == Target.found(id, true, true))
+  }
+
   (try @by_folder.get(folder)).executable()
 }
 
@@ -61,10 +65,19 @@ pub fn Copies.find_winner(self, folders: [Text]) -> Size? {
 }
 
 pub fn Copies.winner(self, folders: [Text]) -> read Entry? {
+  claim if @find_winner(folders) is some(at) {
+    result == @by_folder.get(folders[at])
+  } else {
+    result is none
+  }
+
   @by_folder.get(folders[try @find_winner(folders)])
 }
 
 pub fn Copies.winning_file(self, folders: [Text]) -> FileId? {
+  // This is the file that `winner` shows.
+  claim result == @winner(folders)?.executable()
+
   @executable_in(folders[try @find_winner(folders)])
 }
 
