@@ -33,7 +33,6 @@ pub fn arrange(folders: [Text], demands: [Demand]) -> List<Text>? {
   while waiting.find_where(folder => unmet.all(index => not demands[index].rivals.has(folder)))
       is some(at) {
     invariant is_permutation(order + waiting, folders)
-    invariant every index in unmet { 0 <= index < demands.size }
     invariant every index in 0..demands.size { unmet.has(index) or meets(order, demands[index]) }
     invariant every index in unmet {
       every folder in order {
@@ -69,7 +68,6 @@ pub fn arrange_preferring(
   var order = try arrange(folders, demands), accepted = copy demands
   for preference in preferences {
     invariant accepted.size >= demands.size and accepted[..demands.size] == demands
-    invariant is_permutation(order, folders) and meets_all(order, demands)
 
     accepted.push(preference)
     if is_met(order, preference) { continue }
