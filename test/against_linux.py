@@ -52,7 +52,8 @@ def make_folders(rng, top):
 
 
 def inspect(lab, command, *names):
-    result = subprocess.run([PROGRAM, command, "-", *names], input=lab, text=True, capture_output=True)
+    result = subprocess.run(
+        [PROGRAM, command, "-", *names], input=lab, text=True, capture_output=True)
     assert result.returncode in (0, 1) and not result.stderr, result
     return result.stdout
 
@@ -95,7 +96,8 @@ def check_which(folders, name):
 
 def selects(folders, wants):
     found = [(shutil.which(name, path=":".join(folders)), path) for name, path in wants]
-    return all(copy and os.path.exists(path) and os.path.samefile(copy, path) for copy, path in found)
+    return all(
+        copy and os.path.exists(path) and os.path.samefile(copy, path) for copy, path in found)
 
 
 def check_order(folders, wants):

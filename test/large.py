@@ -1,5 +1,5 @@
 #!/usr/bin/env python3
-"""Runs each command on a lab far larger than a real one: 60 folders, 10,000 commands, 20 benches."""
+"""Runs each command on a very large lab: 60 folders, 10,000 commands, 20 benches."""
 import os
 import random
 import subprocess
