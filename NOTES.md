@@ -20,3 +20,26 @@
 5. I'm only told that my wants contradict each other if no order satisfies them, and each want
    that's named is needed for the contradiction.
 6. What couldn't be seen is never passed off as not being there.
+
+## Other rules that a user would notice
+- Two paths are one file if they have the same device and inode. Identical contents aren't enough.
+- A want is for a file, by any path to it, and applies to every bench.
+- An empty entry in a search list is the working folder. That and any other relative folder gets a
+  warning. Relative folders, interpreters and wanted paths start from where the program is run.
+- A folder that's repeated in a search list counts once, and a proposed order has it once.
+- A folder that's missing or can't be entered gets a warning, holds nothing, and stays in a proposed
+  order. Warnings go to standard error, and don't change the exit code.
+- A folder that can be entered but not listed gets a warning, and is searched for every command
+  that's known from another folder, a want, a script or the command line.
+- Any other failure to examine a file, such as a disk's error, ends the run with no report.
+- A command's name has to match a folder's listing exactly, even on a disk that ignores case.
+- `#!/usr/bin/env NAME` is searched for on the bench's own list, as env does it: a copy whose
+  interpreter is missing is passed over, and a loop of links ends the search. `env -S` is followed
+  unless an option, a quote, a variable or `PATH=` comes before or in the command. Then a note says
+  that the rest is unknown.
+- A proposed order keeps other commands' copies where the wants allow. Commands that ask the same of
+  the order are kept together, the largest such group first. So no further group could be kept as
+  well, though another choice might change fewer commands.
+- Each want appears in at most one contradiction, and the wants that appear in none can all be met.
+  Dropping one want from each contradiction may reveal another.
+- Names are quoted for bash, with `\xNN` for control characters and bytes that aren't UTF-8.
