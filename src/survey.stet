@@ -99,10 +99,24 @@ pub fn Copies.hides_a_copy(self, folders: [Text]) -> Bool {
 pub fn Copies.role(self, folders: [Text], at: Size) -> Role? {
   require at < folders.size
 
+  spec file = @executable_in(folders[at])
+  claim (result is none) == not @by_folder.has(folders[at])
+  claim (result == :skipped) == (@by_folder.has(folders[at]) and file is none)
   claim (result == :wins) == (@find_winner(folders) == at)
 
-  // Another path to the winning file is no conflict.
-  claim if result == :hidden { @executable_in(folders[at]) != @winning_file(folders) }
+  // Another path to the winning file is no conflict, and any other executable file is hidden at the
+  // first path to it.
+  claim (result == :hidden)
+    == (file is not none
+      and file != @winning_file(folders)
+      and every earlier in 0..at { @executable_in(folders[earlier]) != file })
+
+  // `same` is only said of the same file, and names an earlier path to it.
+  claim if result is :same_file_as(path) {
+    file is not none and any earlier in 0..at {
+      @executable_in(folders[earlier]) == file and @by_folder[folders[earlier]].path == path
+    }
+  }
 
   entry = try @by_folder.get(folders[at])
   id = entry.executable() else return :skipped
@@ -111,4 +125,24 @@ pub fn Copies.role(self, folders: [Text], at: Size) -> Role? {
   }
 
   if @find_winner(folders) == at { :wins } else { :hidden }
+}
+
+// No executable file goes unmentioned: each one either wins or is called hidden, at just one path.
+pub proof fn each_file_wins_or_is_hidden(copies: Copies, folders: [Text], at: Size, file: FileId) {
+  require at < folders.size, copies.executable_in(folders[at]) == file
+
+  claim any first in 0..=at {
+    copies.executable_in(folders[first]) == file
+      and copies.role(folders, first) is some(:wins | :hidden)
+  }
+
+  claim every later in at + 1..folders.size {
+    if copies.executable_in(folders[later]) == file {
+      copies.role(folders, later) is some(:same_file_as(_))
+    }
+  }
+
+  if folders.find_where(folder => copies.executable_in(folder) == file) is some(first) {
+    prove copies.role(folders, first) is some(:wins | :hidden)
+  }
 }
