@@ -85,18 +85,80 @@ fn is_met(order: [Text], demand: Demand) -> Bool {
 }
 
 pub fn pick(demands: [Demand], positions: [Int]) -> List<Demand> {
+  proved require are_positions(demands, positions)
+
   positions.map(at => demands[at])
 }
 
-// Returns groups of demands that can't be met together, as positions in `demands`. No two groups
-// share a demand, and those that are in no group can all be met.
+pub spec fn are_positions(demands: [Demand], positions: [Int]) -> Bool {
+  every at in positions { 0 <= at < demands.size }
+}
+
+// Some order of the folders meets the demands at all of these positions, except perhaps `spared`.
+pub spec fn can_meet(folders: [Text], demands: [Demand], positions: [Int], spared: Int?) -> Bool {
+  any order: List<Text> {
+    is_permutation(order, folders) and every at in positions {
+      at == spared or (0 <= at < demands.size and meets(order, demands[at]))
+    }
+  }
+}
+
+// Some order of the folders meets every demand that's in none of the groups.
+pub spec fn can_meet_rest(folders: [Text], demands: [Demand], groups: [List<Int>]) -> Bool {
+  any order: List<Text> {
+    is_permutation(order, folders) and every at in 0..demands.size {
+      meets(order, demands[at]) or any group in groups { group.has(at) }
+    }
+  }
+}
+
+// No list of the folders meets the demands at all of these positions.
+pub spec fn clash(folders: [Text], demands: [Demand], positions: [Int]) -> Bool {
+  are_positions(demands, positions) and every order: List<Text> {
+    if every folder in order { folders.has(folder) } {
+      any at in positions { not meets(order, demands[at]) }
+    }
+  }
+}
+
+// The demands clash, and wouldn't without any one of them.
+pub spec fn is_contradiction(folders: [Text], demands: [Demand], group: [Int]) -> Bool {
+  clash(folders, demands, group)
+    and group.all_distinct(at => at)
+    and every spared in group { can_meet(folders, demands, group, spared) }
+}
+
+// Returns groups of demands that can't be met together, as positions in `demands`.
 pub fn contradictions(folders: [Text], demands: [Demand]) -> List<List<Int>> {
-  claim every group in result { is_impossible(folders, pick(demands, group)) }
+  claim terminates
+  claim every group in result { is_contradiction(folders, demands, group) }
   claim if is_impossible(folders, demands) { not result.is_empty() }
 
+  // No two groups share a demand, and those that are in no group can all be met.
+  claim every later in 0..result.size {
+    every earlier in 0..later {
+      every at in result[later] { not result[earlier].has(at) }
+    }
+  }
+
+  claim can_meet_rest(folders, demands, result)
+
   var groups = List<List<Int>>(), rest = List.filled_by(demands.size, at => at)
-  while arrange(folders, pick(demands, rest)) is none {
+  while not can_arrange(folders, demands, rest) {
     invariant not groups.is_empty() or rest == range_list(0, demands.size)
+    invariant are_positions(demands, rest) and rest.all_distinct(at => at)
+    invariant every group in groups { is_contradiction(folders, demands, group) }
+    invariant every at in 0..demands.size {
+      rest.has(at) != any group in groups { group.has(at) }
+    }
+
+    invariant every later in 0..groups.size {
+      every earlier in 0..later {
+        every at in groups[later] { not groups[earlier].has(at) }
+      }
+    }
+
+    decreases rest.size
 
     group = narrow(folders, demands, rest)
     rest.retain(at => not group.has(at))
@@ -106,21 +168,45 @@ pub fn contradictions(folders: [Text], demands: [Demand]) -> List<List<Int>> {
   groups
 }
 
+fn can_arrange(folders: [Text], demands: [Demand], positions: [Int]) -> Bool {
+  proved require are_positions(demands, positions)
+  claim if result {
+    can_meet(folders, demands, positions, none)
+  } else {
+    clash(folders, demands, positions)
+  }
+
+  arrange(folders, pick(demands, positions)) is not none
+}
+
 // Given `suspects` that can't all be met, returns a part of them that can't be either, but could
 // without any one of its demands. Each round bisects for the first suspect that tips the balance,
 // which has to be in the group, and drops the suspects after it.
 fn narrow(folders: [Text], demands: [Demand], take suspects: List<Int>) -> List<Int> {
-  claim is_impossible(folders, pick(demands, result))
+  proved require clash(folders, demands, suspects) and suspects.all_distinct(at => at)
+  claim terminates
+  claim is_contradiction(folders, demands, result)
+  claim not result.is_empty() and every at in result { (old suspects).has(at) }
 
   var group = List<Int>()
-  while arrange(folders, pick(demands, group)) is not none {
+  while can_arrange(folders, demands, group) {
+    invariant clash(folders, demands, suspects + group)
+    invariant (suspects + group).all_distinct(at => at)
+    invariant every at in suspects + group { (old suspects).has(at) }
+    invariant every spared in group { can_meet(folders, demands, suspects + group, spared) }
+    decreases suspects.size
+
     var possible = 0, impossible = suspects.size
     while impossible - possible > 1 {
+      invariant 0 <= possible < impossible <= suspects.size
+      invariant can_meet(folders, demands, suspects[..possible] + group, none)
+      invariant clash(folders, demands, suspects[..impossible] + group)
+
       middle = (possible + impossible) / 2
-      if arrange(folders, pick(demands, group) + pick(demands, suspects[..middle])) is none {
-        impossible = middle
-      } else {
+      if can_arrange(folders, demands, suspects[..middle] + group[..]) {
         possible = middle
+      } else {
+        impossible = middle
       }
     }
 

@@ -1,5 +1,7 @@
 // Turns the lab's wants into an order for one bench. The survey has to cover each want's command
 // and path.
+part lemmas/plan
+
 import ./lab { Want }
 import ./ordering { Demand, meets }
 import ./survey { Copies, FileId, Survey }
@@ -22,24 +24,67 @@ pub spec fn cannot_select(survey: Survey, folders: [Text], wants: [Want]) -> Boo
   }
 }
 
+pub spec fn can_select(survey: Survey, folders: [Text], wants: [Want]) -> Bool {
+  any order: List<Text> {
+    is_permutation(order, folders) and every want in wants { selects(survey, order, want) }
+  }
+}
+
+pub spec fn can_select_rest(
+  survey: Survey,
+  folders: [Text],
+  wants: [Want],
+  groups: [List<Want>],
+) -> Bool {
+  any order: List<Text> {
+    is_permutation(order, folders) and every want in wants {
+      selects(survey, order, want) or any group in groups { group.has(want) }
+    }
+  }
+}
+
+// The group is a part of the wants that can't be met, but could be without any one of them.
+pub spec fn is_contradiction(
+  survey: Survey,
+  folders: [Text],
+  wants: [Want],
+  group: [Want],
+) -> Bool {
+  opaque
+
+  cannot_select(survey, folders, group) and every at in 0..group.size {
+    wants.has(group[at]) and can_select(survey, folders, group.without(at))
+  }
+}
+
 pub fn propose(survey: Survey, folders: [Text], wants: [Want]) -> Plan {
   claim if result is :order(order) { is_permutation(order, folders) }
   claim if result is :order(order) {
     every want in wants { selects(survey, order, want) }
   }
 
-  // The wants are only refused if no list of the bench's folders would do, and that goes for each
-  // group that's blamed too.
+  // The wants are only refused if no list of the bench's folders would do.
   claim if result is :contradictions(groups) {
     cannot_select(survey, folders, wants)
       and not groups.is_empty()
-      and every group in groups { cannot_select(survey, folders, group) }
+      and every group in groups { is_contradiction(survey, folders, wants, group) }
   }
+
+  // The wants that aren't blamed can all be met.
+  claim if result is :contradictions(groups) { can_select_rest(survey, folders, wants, groups) }
 
   demands = wants.map(want => demand_of(survey, folders, want))
   order = ordering.arrange_preferring(folders, demands, current_winners(survey, folders)) else {
     groups = ordering.contradictions(folders, demands)
-    return :contradictions(groups.map(group => group.map(at => wants[at])))
+    prove every group in groups {
+      is_contradiction(survey, folders, wants, group.map(at => wants[at]))
+    } by {
+      same_contradiction(survey, folders, wants, demands, group)
+    }
+
+    blamed = groups.map(group => group.map(at => wants[at]))
+    proof same_rest(survey, folders, wants, demands, groups, blamed)
+    return :contradictions(blamed)
   }
 
   :order(order)
@@ -58,12 +103,17 @@ fn current_winners(survey: Survey, folders: [Text]) -> List<Demand> {
   counts.keys().sorted_by(demand => -counts[demand])
 }
 
-pub fn demand_of(survey: Survey, folders: [Text], want: Want) -> Demand {
-  claim every order: List<Text> {
+// The demand asks of an order just what the want does.
+pub spec fn stands_for(survey: Survey, folders: [Text], demand: Demand, want: Want) -> Bool {
+  every order: List<Text> {
     if every folder in order { folders.has(folder) } {
-      meets(order, result) == selects(survey, order, want)
+      meets(order, demand) == selects(survey, order, want)
     }
   }
+}
+
+pub fn demand_of(survey: Survey, folders: [Text], want: Want) -> Demand {
+  claim stands_for(survey, folders, result, want)
 
   :found(id, _, _) = survey.paths[want.path].target else return Demand { holders: [], rivals: [] }
   demand_for(survey.commands[want.command], folders, id)
