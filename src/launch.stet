@@ -1,6 +1,6 @@
 // Works out from a survey what Linux would load to start a file, without starting anything.
 import ./header { Shebang }
-import ./survey { Entry, FileId, Survey }
+import ./survey { Entry, FileId, Survey, has_header, has_interpreters }
 
 const max_nested_scripts = 5  // One execve gives up after this many #! lines.
 
@@ -26,8 +26,16 @@ pub fn Ending.is_failure(self) -> Bool {
 
 // Follows `start` through its interpreters, on a bench that searches `folders`.
 pub fn follow(survey: Survey, folders: [Text], start: Entry) -> Launch {
+  proved require has_header(survey.headers, start)
+  claim if result.ending is :blocked {
+    (result.interpreters.last() else start).executable() is none
+  }
+
   var interpreters = List<Entry>(), current = start, started = Set<FileId>()
   loop {
+    invariant has_header(survey.headers, current)
+    invariant current == (interpreters.last() else start)
+
     if current.executable() is some(id) {
       if started.has(id) { return Launch { interpreters, ending: :endless } }
       started.add(id)
@@ -54,8 +62,22 @@ pub fn follow(survey: Survey, folders: [Text], start: Entry) -> Launch {
 data Exec { interpreters: List<Entry> = [], last_line: Shebang? = none, ending: Ending }
 
 fn execve(survey: Survey, start: Entry) -> Exec {
+  proved require has_header(survey.headers, start)
+  claim if result.ending is :blocked {
+    (result.interpreters.last() else start).executable() is none
+  }
+
+  claim if result.last_line is some(line) {
+    has_interpreters(survey.commands, survey.paths, :script(line))
+  }
+
   var interpreters = List<Entry>(), last_line: Shebang? = none
   loop {
+    invariant has_header(survey.headers, interpreters.last() else start)
+    invariant if last_line is some(line) {
+      has_interpreters(survey.commands, survey.paths, :script(line))
+    }
+
     id = (interpreters.last() else start).executable()
       else return Exec { interpreters, ending: :blocked }
     if interpreters.size > max_nested_scripts { return Exec { interpreters, ending: :too_deep } }
@@ -76,6 +98,9 @@ fn execve(survey: Survey, start: Entry) -> Exec {
 // that or its interpreter is missing or forbidden. Any other failure, as from a loop of links, ends
 // the search.
 fn execvp_choice(survey: Survey, folders: [Text], name: Str) -> Entry? {
+  proved require survey.commands.has(name)
+  claim if result is some(entry) { has_header(survey.headers, entry) }
+
   for folder in folders {
     entry = survey.commands[name].by_folder.get(folder) else continue
     exec = execve(survey, entry)

@@ -1,3 +1,6 @@
+// So every lookup in the survey has to be proved to find something.
+must only panic explicitly
+
 import cli
 import io
 import system
@@ -5,7 +8,7 @@ import ./lab { BadLine, Bench, CommandName, Lab }
 import ./quoting { quote }
 import ./report { Report }
 import ./scan
-import ./survey { Survey }
+import ./survey { Lead, Survey, covers }
 
 // No program that's found is ever run, and nothing on the disk is changed.
 claim never uses programs
@@ -40,7 +43,11 @@ fn read_lab(file: cli.FileOrDash, chosen: [Text]) -> Lab {
   found
 }
 
-fn take_survey(benches: [Bench], asked: [scan.Lead]) -> Survey {
+fn take_survey(benches: [Bench], asked: [Lead]) -> Survey {
+  claim if succeeds {
+    every lead in asked { covers(result.commands, result.paths, lead) }
+  }
+
   result = scan.survey(benches.flat_map(bench => bench.folders), asked)
   for warning in report.folder_warnings(result) { io.print_error("whichtool: warning: {warning}") }
   result
@@ -51,7 +58,7 @@ fn run(options: Options) -> Report {
     :which(file, commands) => {
       benches = read_lab(file, options.benches).benches
       names = commands.map(command => Text(command))
-      report.which(take_survey(benches, names.map(name => scan.Lead.command(name))), benches, names)
+      report.which(take_survey(benches, names.map(name => Lead.command(name))), benches, names)
     }
     :hidden(file) => {
       benches = read_lab(file, options.benches).benches

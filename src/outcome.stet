@@ -6,6 +6,8 @@ import ./survey { FileId, Survey }
 pub type Outcome = not_found | runs(file: FileId, interpreters: List<FileId?>, ending: Ending)
 
 pub fn of(survey: Survey, folders: [Text], name: Str) -> Outcome {
+  proved require survey.commands.has(name)
+
   winner = survey.commands[name].winner(folders) else return :not_found
   file = winner.executable() else panic("a winner can be executed")
   started = launch.follow(survey, folders, winner)

@@ -1,5 +1,4 @@
-// Turns the lab's wants into an order for one bench. The survey has to cover each want's command
-// and path.
+// Turns the lab's wants into an order for one bench.
 part lemmas/plan
 
 import ./lab { Want }
@@ -7,6 +6,10 @@ import ./ordering { Demand, meets }
 import ./survey { Copies, FileId, Survey }
 
 pub type Plan = order(List<Text>) | contradictions(List<List<Want>>)
+
+pub spec fn is_surveyed(survey: Survey, want: Want) -> Bool {
+  survey.commands.has(want.command) and survey.paths.has(want.path)
+}
 
 // Searching `order` for the command finds the very file that the want's path leads to.
 pub spec fn selects(survey: Survey, order: [Text], want: Want) -> Bool {
@@ -58,6 +61,7 @@ pub spec fn is_contradiction(
 }
 
 pub fn propose(survey: Survey, folders: [Text], wants: [Want]) -> Plan {
+  proved require every want in wants { is_surveyed(survey, want) }
   claim if result is :order(order) { is_permutation(order, folders) }
   claim if result is :order(order) {
     every want in wants { selects(survey, order, want) }
@@ -100,7 +104,9 @@ fn current_winners(survey: Survey, folders: [Text]) -> List<Demand> {
     if not demand.rivals.is_empty() { counts.increment(demand) }
   }
 
-  counts.keys().sorted_by(demand => -counts[demand])
+  var ranked = counts.entry_list()
+  ranked.sort_with((one, other) => one.value > other.value)
+  ranked.map(entry => entry.key)
 }
 
 // The demand asks of an order just what the want does.
@@ -113,6 +119,7 @@ pub spec fn stands_for(survey: Survey, folders: [Text], demand: Demand, want: Wa
 }
 
 pub fn demand_of(survey: Survey, folders: [Text], want: Want) -> Demand {
+  proved require is_surveyed(survey, want)
   claim stands_for(survey, folders, result, want)
 
   :found(id, _, _) = survey.paths[want.path].target else return Demand { holders: [], rivals: [] }

@@ -11,6 +11,8 @@ pub data Report { text: Text = "", has_findings: Bool = false }
 
 // Shows each copy of the named commands, or of all of a bench's commands if none is named.
 pub fn which(survey: Survey, benches: [Bench], named: [Text]) -> Report {
+  proved require every name in named { survey.commands.has(name) }
+
   var report = Report {}
   names = if named.is_empty() { survey.commands.keys().sorted() } else { copy named }
   for bench in benches {
@@ -58,6 +60,8 @@ pub fn differences(survey: Survey, benches: [Bench]) -> Report {
   for name in survey.commands.keys().sorted() {
     var groups = Map<outcome.Outcome, List<Size>>()
     for at, bench in benches {
+      invariant every _, group in groups { group.size > 0 and group.all(it => it < benches.size) }
+
       groups.get_or_insert(outcome.of(survey, bench.folders, name), []).push(at)
     }
 
@@ -76,6 +80,8 @@ pub fn differences(survey: Survey, benches: [Bench]) -> Report {
 
 // Shows an order for each bench and all that it changes, or else why there's none.
 pub fn orders(survey: Survey, benches: [Bench], wants: [Want]) -> Report {
+  proved require every want in wants { plan.is_surveyed(survey, want) }
+
   var report = Report {}
   for bench in benches {
     report.add_heading(bench)
@@ -121,6 +127,8 @@ fn Report.add_row(edit self, label: Str, detail: Str) {
 }
 
 fn Report.add_command(edit self, survey: Survey, name: Str, folders: [Text]) {
+  proved require survey.commands.has(name)
+
   copies = survey.commands[name]
   @text.add("  {quote(name)}\n")
   for at, folder in folders {
@@ -141,6 +149,8 @@ fn Report.add_not_found(edit self) { @text.add("    not found\n") }
 // Adds a row for the winner, one for each of its interpreters, and one for anything that goes
 // wrong.
 fn Report.add_winner(edit self, label: Str, survey: Survey, name: Str, folders: [Text]) {
+  proved require survey.commands.has(name)
+
   winner = survey.commands[name].winner(folders) else return @add_not_found()
   @add_row(label, route(winner))
 
@@ -164,6 +174,8 @@ fn Report.add_winner(edit self, label: Str, survey: Survey, name: Str, folders: 
 }
 
 fn Report.add_order(edit self, survey: Survey, current: [Text], order: [Text], wants: [Want]) {
+  proved require every want in wants { plan.is_surveyed(survey, want) }
+
   @text.add(if order == current { "  keep" } else { "  use" })
   @text.add(" PATH={quote(order.join(":"))}\n")
 
@@ -182,6 +194,8 @@ fn Report.add_order(edit self, survey: Survey, current: [Text], order: [Text], w
 }
 
 fn Report.add_contradiction(edit self, survey: Survey, folders: [Text], group: [Want]) {
+  proved require every want in group { plan.is_surveyed(survey, want) }
+
   if group is [want] {
     @text.add("  this want can't be met\n")
     entry = survey.paths[want.path]

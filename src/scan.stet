@@ -1,47 +1,63 @@
 // Makes a survey of the lab's folders.
 import ./disk
+import ./header { Header }
 import ./lab { Want }
-import ./survey { Copies, Entry, Survey }
-
-// Something that the survey has to cover.
-pub type Lead = command(Text) | path(Text)
+import ./survey {
+  Copies, Entry, FileId, FolderState, Lead, Survey, covers, has_header, has_headers,
+  has_interpreters,
+}
 
 pub fn leads_of(wants: [Want]) -> List<Lead> {
+  claim every want in wants {
+    result.has(:command(want.command)) and result.has(:path(want.path))
+  }
+
   wants.flat_map(want => [Lead.command(want.command), :path(want.path)])
 }
 
 // Surveys every command in the folders, all that's in `asked`, and the interpreters of them all.
 pub fn survey(folders: [Text], asked: [Lead]) -> Survey {
-  var result = Survey {}, holders = Map<Text, List<Text>>()
+  claim if succeeds {
+    every lead in asked { covers(result.commands, result.paths, lead) }
+  }
+
+  var states = Map<Text, FolderState>(), holders = Map<Text, List<Text>>()
   for folder in folders {
-    if result.folders.has(folder) { continue }
+    if states.has(folder) { continue }
     listing = disk.list_folder(folder)
-    result.folders[folder] = listing.state
+    states[folder] = listing.state
     for name in listing.names { holders.get_or_insert(name, []).push(folder) }
   }
 
   // Any command may be in a folder that can't be listed, so each is looked for there.
-  unlisted = result.folders.keys().filter(folder => result.folders[folder] == :unlisted)
+  unlisted = states.keys().filter(folder => states[folder] == :unlisted)
+  var commands = Map<Text, Copies>(), paths = Map<Text, Entry>(), headers = Map<FileId, Header>()
   var leads = holders.map((name, _) => Lead.command(name))
   leads.extend(asked)
   while leads.pop() is some(lead) {
+    invariant has_headers(commands, paths, headers)
+    invariant every other in asked { covers(commands, paths, other) or leads.has(other) }
+    invariant every _, header in headers {
+      every other in named_by(header) { covers(commands, paths, other) or leads.has(other) }
+    }
+
     match lead {
-      :command(name) => if not result.commands.has(name) {
+      :command(name) => if not commands.has(name) {
         var candidates = holders.swap_remove(name) else []
         candidates.extend(unlisted)
         copies = look_up(name, candidates)
-        for _, entry in copies.by_folder { leads.append(add_header(edit result, entry)) }
-        result.commands[name] = copies
+        leads.append(add_headers(edit headers, copies.by_folder.values()))
+        commands[name] = copies
       }
-      :path(path) => if not result.paths.has(path) {
+      :path(path) => if not paths.has(path) {
         entry = disk.entry_at(path)
-        leads.append(add_header(edit result, entry))
-        result.paths[path] = entry
+        leads.append(add_headers(edit headers, [entry]))
+        paths[path] = entry
       }
     }
   }
 
-  result
+  Survey(states, commands, paths, headers)
 }
 
 fn look_up(name: Str, folders: [Text]) -> Copies {
@@ -55,13 +71,30 @@ fn look_up(name: Str, folders: [Text]) -> Copies {
   copies
 }
 
-// Reads each file once, however many paths lead to it, and returns what its first line names.
-fn add_header(edit found: Survey, entry: Entry) -> List<Lead> {
-  id = entry.executable() else return []
-  if found.headers.has(id) { return [] }
-  found.headers[id] = disk.read_header(entry.path)
+// Reads each file once, however many paths lead to it, and returns what the first lines name.
+fn add_headers(edit headers: Map<FileId, Header>, entries: [Entry]) -> List<Lead> {
+  claim if succeeds {
+    every entry in entries { has_header(headers, entry) }
+      and every id, _ in old headers { headers.has(id) }
+      and every id, header in headers {
+        (old headers).get(id) == header or every lead in named_by(header) { result.has(lead) }
+      }
+  }
 
-  :script(shebang) = found.headers[id] else return []
+  var leads = List<Lead>()
+  for entry in entries {
+    id = entry.executable() else continue
+    if headers.has(id) { continue }
+    header = disk.read_header(entry.path)
+    leads.append(named_by(header))
+    headers[id] = header
+  }
+
+  leads
+}
+
+fn named_by(header: Header) -> List<Lead> {
+  :script(shebang) = header else return []
   match shebang.env_command() {
     some(:search(name)) => [:path(shebang.interpreter), :command(name)]
     some(:path(path)) => [:path(shebang.interpreter), :path(path)]

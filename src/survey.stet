@@ -21,16 +21,69 @@ pub data Copies { by_folder: Map<Text, Entry> = Map() }
 // A folder that can be entered but not listed is `unlisted`. Its commands still run.
 pub type FolderState = listed | unlisted | missing | not_folder | unresolvable | denied
 
-// A survey is closed: every executable entry has a header, and all that a header names is here too.
-pub data Survey {
-  folders: Map<Text, FolderState> = Map(),
-  commands: Map<Text, Copies> = Map(),
-  paths: Map<Text, Entry> = Map(),  // files that are named by path, and not searched for
-  headers: Map<FileId, Header> = Map(),
+// Something that a survey has to cover.
+pub type Lead = command(Text) | path(Text)
+
+pub type Survey {
+  pub readonly folders: Map<Text, FolderState>,
+  pub readonly commands: Map<Text, Copies>,
+  pub readonly paths: Map<Text, Entry>,  // files that are named by path, and not searched for
+  pub readonly headers: Map<FileId, Header>,
 }
+  // A survey is closed: every executable entry has a header, and all that a header names is here
+  // too.
+  claim has_headers(@commands, @paths, @headers)
+  claim every _, header in @headers { has_interpreters(@commands, @paths, header) }
 
 // The part that an entry plays on one search list.
 pub type Role = wins | hidden | same_file_as(Text) | skipped
+
+pub spec fn has_header(headers: Map<FileId, Header>, entry: Entry) -> Bool {
+  if entry.target is :found(id, true, true) { headers.has(id) }
+}
+
+pub spec fn has_headers(
+  commands: Map<Text, Copies>,
+  paths: Map<Text, Entry>,
+  headers: Map<FileId, Header>,
+) -> Bool {
+  every _, copies in commands {
+    every _, entry in copies.by_folder { has_header(headers, entry) }
+  } and every _, entry in paths { has_header(headers, entry) }
+}
+
+pub spec fn has_interpreters(
+  commands: Map<Text, Copies>,
+  paths: Map<Text, Entry>,
+  header: Header,
+) -> Bool {
+  if header is :script(shebang) {
+    paths.has(shebang.interpreter) and match shebang.env_command() {
+      some(:search(name)) => commands.has(name)
+      some(:path(path)) => paths.has(path)
+      some(:script_itself | :unclear) | none => true
+    }
+  }
+}
+
+pub spec fn covers(commands: Map<Text, Copies>, paths: Map<Text, Entry>, lead: Lead) -> Bool {
+  match lead {
+    :command(name) => commands.has(name)
+    :path(path) => paths.has(path)
+  }
+}
+
+pub fn Survey.new(
+  take folders: Map<Text, FolderState>,
+  take commands: Map<Text, Copies>,
+  take paths: Map<Text, Entry>,
+  take headers: Map<FileId, Header>,
+) -> Survey {
+  proved require has_headers(commands, paths, headers)
+  proved require every _, header in headers { has_interpreters(commands, paths, header) }
+
+  Survey { folders, commands, paths, headers }
+}
 
 // Returns the entry's file, if a search would stop at it.
 pub fn Entry.executable(self) -> FileId? {
