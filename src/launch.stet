@@ -27,6 +27,7 @@ pub fn Ending.is_failure(self) -> Bool {
 // Follows `start` through its interpreters, on a bench that searches `folders`.
 pub fn follow(survey: Survey, folders: [Text], start: Entry) -> Launch {
   proved require has_header(survey.headers, start)
+  claim terminates
   claim if result.ending is :blocked {
     (result.interpreters.last() else start).executable() is none
   }
@@ -35,10 +36,16 @@ pub fn follow(survey: Survey, folders: [Text], start: Entry) -> Launch {
   loop {
     invariant has_header(survey.headers, current)
     invariant current == (interpreters.last() else start)
+    invariant every id in started { survey.headers.has(id) }
+    invariant started.size <= survey.headers.size
+    decreases survey.headers.size - started.size
 
     if current.executable() is some(id) {
       if started.has(id) { return Launch { interpreters, ending: :endless } }
       started.add(id)
+
+      // Each pass starts a new file, and the survey has only so many.
+      proof pigeonhole(started.keys(), file => file, survey.headers.keys())
     }
 
     exec = execve(survey, current)
@@ -63,6 +70,7 @@ data Exec { interpreters: List<Entry> = [], last_line: Shebang? = none, ending: 
 
 fn execve(survey: Survey, start: Entry) -> Exec {
   proved require has_header(survey.headers, start)
+  claim if start.executable() is none { result.ending is :blocked }
   claim if result.ending is :blocked {
     (result.interpreters.last() else start).executable() is none
   }
@@ -77,6 +85,9 @@ fn execve(survey: Survey, start: Entry) -> Exec {
     invariant if last_line is some(line) {
       has_interpreters(survey.commands, survey.paths, :script(line))
     }
+
+    invariant interpreters.is_empty() or start.executable() is not none
+    decreases max_nested_scripts + 1 - interpreters.size
 
     id = (interpreters.last() else start).executable()
       else return Exec { interpreters, ending: :blocked }

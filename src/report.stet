@@ -12,6 +12,7 @@ pub data Report { text: Text = "", has_findings: Bool = false }
 // Shows each copy of the named commands, or of all of a bench's commands if none is named.
 pub fn which(survey: Survey, benches: [Bench], named: [Text]) -> Report {
   proved require every name in named { survey.commands.has(name) }
+  claim terminates
 
   var report = Report {}
   names = if named.is_empty() { survey.commands.keys().sorted() } else { copy named }
@@ -36,6 +37,8 @@ pub fn which(survey: Survey, benches: [Bench], named: [Text]) -> Report {
 
 // Shows the commands for which the winner hides a different file.
 pub fn hidden(survey: Survey, benches: [Bench]) -> Report {
+  claim terminates
+
   var report = Report {}
   names = survey.commands.keys().sorted()
   for bench in benches {
@@ -56,6 +59,8 @@ pub fn hidden(survey: Survey, benches: [Bench]) -> Report {
 // Shows the commands that don't come to the same files on every bench. Benches that agree are shown
 // together, with the paths that the first of them uses.
 pub fn differences(survey: Survey, benches: [Bench]) -> Report {
+  claim terminates
+
   var report = Report {}
   for name in survey.commands.keys().sorted() {
     var groups = Map<outcome.Outcome, List<Size>>()
@@ -81,6 +86,7 @@ pub fn differences(survey: Survey, benches: [Bench]) -> Report {
 // Shows an order for each bench and all that it changes, or else why there's none.
 pub fn orders(survey: Survey, benches: [Bench], wants: [Want]) -> Report {
   proved require every want in wants { plan.is_surveyed(survey, want) }
+  claim terminates
 
   var report = Report {}
   for bench in benches {
