@@ -1,6 +1,8 @@
 // Works out from a survey what Linux would load to start a file, without starting anything.
+part lemmas/launch
+
 import ./header { Shebang }
-import ./survey { Entry, FileId, Survey, has_header, has_interpreters }
+import ./survey { Entry, FileId, Survey, Target, has_header }
 
 const max_nested_scripts = 5  // One execve gives up after this many #! lines.
 
@@ -24,20 +26,35 @@ pub fn Ending.is_failure(self) -> Bool {
   }
 }
 
+// Both lists have the same files, in the same order, for each command that a script asks env for.
+pub spec fn are_alike_to_env(survey: Survey, one: [Text], other: [Text]) -> Bool {
+  every _, header in survey.headers {
+    if header is :script(line)
+        and line.env_command() is some(:search(name))
+        and survey.commands.get(name) is some(copies) {
+      copies.files_met(one) == copies.files_met(other)
+    }
+  }
+}
+
 // Follows `start` through its interpreters, on a bench that searches `folders`.
 pub fn follow(survey: Survey, folders: [Text], start: Entry) -> Launch {
-  proved require has_header(survey.headers, start)
+  proved require has_header(survey.headers, start.target)
   claim terminates
+  claim Trail { files: files_of(result.interpreters), ending: result.ending }
+    == trail(survey, folders, start.target, [])
   claim if result.ending is :blocked {
     (result.interpreters.last() else start).executable() is none
   }
 
   var interpreters = List<Entry>(), current = start, started = Set<FileId>()
   loop {
-    invariant has_header(survey.headers, current)
+    invariant has_header(survey.headers, current.target)
     invariant current == (interpreters.last() else start)
     invariant every id in started { survey.headers.has(id) }
     invariant started.size <= survey.headers.size
+    invariant trail(survey, folders, start.target, [])
+      == trail(survey, folders, current.target, started.keys()).after(files_of(interpreters))
     decreases survey.headers.size - started.size
 
     if current.executable() is some(id) {
@@ -48,7 +65,7 @@ pub fn follow(survey: Survey, folders: [Text], start: Entry) -> Launch {
       proof pigeonhole(started.keys(), file => file, survey.headers.keys())
     }
 
-    exec = execve(survey, current)
+    exec = execve(survey, current.target)
     interpreters.extend(exec.interpreters)
     if exec.ending is not :starts { return Launch { interpreters, ending: exec.ending } }
 
@@ -68,28 +85,29 @@ pub fn follow(survey: Survey, folders: [Text], start: Entry) -> Launch {
 // The kernel's part of a launch. `last_line` is the #! line that names the last interpreter.
 data Exec { interpreters: List<Entry> = [], last_line: Shebang? = none, ending: Ending }
 
-fn execve(survey: Survey, start: Entry) -> Exec {
+fn execve(survey: Survey, start: Target) -> Exec {
   proved require has_header(survey.headers, start)
-  claim if start.executable() is none { result.ending is :blocked }
-  claim if result.ending is :blocked {
-    (result.interpreters.last() else start).executable() is none
+  claim never panics
+  claim terminates
+  claim if start.executable() is none {
+    result.ending is :blocked and result.interpreters.is_empty()
   }
 
-  claim if result.last_line is some(line) {
-    has_interpreters(survey.commands, survey.paths, :script(line))
+  claim if result.ending is :blocked {
+    (result.interpreters.last()?.target else start).executable() is none
   }
+
+  claim if result.last_line is some(line) { has_line(survey, line) }
 
   var interpreters = List<Entry>(), last_line: Shebang? = none
   loop {
-    invariant has_header(survey.headers, interpreters.last() else start)
-    invariant if last_line is some(line) {
-      has_interpreters(survey.commands, survey.paths, :script(line))
-    }
+    invariant has_header(survey.headers, interpreters.last()?.target else start)
+    invariant if last_line is some(line) { has_line(survey, line) }
 
     invariant interpreters.is_empty() or start.executable() is not none
     decreases max_nested_scripts + 1 - interpreters.size
 
-    id = (interpreters.last() else start).executable()
+    id = (interpreters.last()?.target else start).executable()
       else return Exec { interpreters, ending: :blocked }
     if interpreters.size > max_nested_scripts { return Exec { interpreters, ending: :too_deep } }
 
@@ -105,19 +123,31 @@ fn execve(survey: Survey, start: Entry) -> Exec {
   }
 }
 
-// env searches with execvp, which isn't how a shell searches. It tries each copy, and moves on if
-// that or its interpreter is missing or forbidden. Any other failure, as from a loop of links, ends
-// the search.
+// env searches with execvp, which isn't how a shell searches.
 fn execvp_choice(survey: Survey, folders: [Text], name: Str) -> Entry? {
   proved require survey.commands.has(name)
-  claim if result is some(entry) { has_header(survey.headers, entry) }
+  claim if result is some(entry) { has_header(survey.headers, entry.target) }
+  claim result?.target == env_target(survey, folders, name)
 
-  for folder in folders {
+  for at, folder in folders {
+    invariant env_target(survey, folders[..at], name) is none
+
+    proof env_keeps_its_choice(survey, folders, name, at + 1)
     entry = survey.commands[name].by_folder.get(folder) else continue
-    exec = execve(survey, entry)
-    last = exec.interpreters.last() else entry
-    if exec.ending is not :blocked or last.target is :unresolvable { return entry }
+    if ends_search(survey, entry.target) { return entry }
   }
 
   none
+}
+
+// execvp tries each copy, and moves on if that or its interpreter is missing or forbidden. Any
+// other failure, as from a loop of links, ends the search.
+fn ends_search(survey: Survey, target: Target) -> Bool {
+  proved require has_header(survey.headers, target)
+  claim never panics
+  claim terminates
+  claim if result { target.executable() is not none or target is :unresolvable }
+
+  exec = execve(survey, target)
+  exec.ending is not :blocked or (exec.interpreters.last()?.target else target) is :unresolvable
 }

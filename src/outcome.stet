@@ -7,6 +7,12 @@ pub type Outcome = not_found | runs(file: FileId, interpreters: List<FileId?>, e
 
 pub fn of(survey: Survey, folders: [Text], name: Str) -> Outcome {
   proved require survey.commands.has(name)
+  claim match result {
+    :not_found => survey.commands[name].winning_file(folders) is none
+    :runs(file, interpreters, ending) => survey.commands[name].winning_file(folders) == file
+      and launch.trail(survey, folders, :found(file, true, true), [])
+        == launch.Trail { files: interpreters, ending }
+  }
 
   winner = survey.commands[name].winner(folders) else return :not_found
   file = winner.executable() else panic("a winner can be executed")

@@ -74,7 +74,7 @@ fn look_up(name: Str, folders: [Text]) -> Copies {
 // Reads each file once, however many paths lead to it, and returns what the first lines name.
 fn add_headers(edit headers: Map<FileId, Header>, entries: [Entry]) -> List<Lead> {
   claim if succeeds {
-    every entry in entries { has_header(headers, entry) }
+    every entry in entries { has_header(headers, entry.target) }
       and every id, _ in old headers { headers.has(id) }
       and every id, header in headers {
         (old headers).get(id) == header or every lead in named_by(header) { result.has(lead) }

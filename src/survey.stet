@@ -38,8 +38,8 @@ pub type Survey {
 // The part that an entry plays on one search list.
 pub type Role = wins | hidden | same_file_as(Text) | skipped
 
-pub spec fn has_header(headers: Map<FileId, Header>, entry: Entry) -> Bool {
-  if entry.target is :found(id, true, true) { headers.has(id) }
+pub spec fn has_header(headers: Map<FileId, Header>, target: Target) -> Bool {
+  if target is :found(id, true, true) { headers.has(id) }
 }
 
 pub spec fn has_headers(
@@ -48,8 +48,8 @@ pub spec fn has_headers(
   headers: Map<FileId, Header>,
 ) -> Bool {
   every _, copies in commands {
-    every _, entry in copies.by_folder { has_header(headers, entry) }
-  } and every _, entry in paths { has_header(headers, entry) }
+    every _, entry in copies.by_folder { has_header(headers, entry.target) }
+  } and every _, entry in paths { has_header(headers, entry.target) }
 }
 
 pub spec fn has_interpreters(
@@ -85,10 +85,14 @@ pub fn Survey.new(
   Survey { folders, commands, paths, headers }
 }
 
-// Returns the entry's file, if a search would stop at it.
-pub fn Entry.executable(self) -> FileId? {
-  if @target is :found(id, true, true) { id } else { none }
+// Returns the file, if a search would stop at it.
+pub fn Target.executable(self) -> FileId? {
+  claim every id: FileId { (result == id) == (self == Target.found(id, true, true)) }
+
+  if self is :found(id, true, true) { id } else { none }
 }
+
+pub fn Entry.executable(self) -> FileId? { @target.executable() }
 
 pub fn Copies.executable_in(self, folder: Str) -> FileId? {
   claim every id: FileId {
@@ -132,6 +136,16 @@ pub fn Copies.winning_file(self, folders: [Text]) -> FileId? {
   claim result == @winner(folders)?.executable()
 
   @executable_in(folders[try @find_winner(folders)])
+}
+
+// What a search could stop at, in the order that it's met, with no paths. A second path to a file
+// adds nothing. A loop of links is here because it ends env's search.
+pub spec fn Copies.files_met(self, folders: [Text]) -> [Target] {
+  last = folders.last() else return []
+  earlier = @files_met(folders[..folders.size - 1])
+  entry = @by_folder.get(last) else return earlier
+  can_stop = entry.target is :found(_, true, true) | :unresolvable
+  if can_stop and not earlier.has(entry.target) { earlier + [entry.target] } else { earlier }
 }
 
 pub fn Copies.hides_a_copy(self, folders: [Text]) -> Bool {
