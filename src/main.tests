@@ -163,6 +163,14 @@ test "diff shows one script that gets different interpreters" with scenarios {
   })
 }
 
+test "diff ignores the path by which env finds an interpreter" with scenarios {
+  with_lab("bench a /scripts:/gen2\nbench b /scripts:/gen3:/current:/gen2", () => {
+    make_program("/bin/env")
+    make_file("/scripts/build", "#!/bin/env cc\n")
+    expect_output("diff lab", 0, "no differences")
+  })
+}
+
 test "order proposes a search list, and shows all that it changes" with scenarios {
   with_lab("{two_benches}want cc /gen2/cc-2", () => {
     make_program("/gen1/ld")
@@ -179,6 +187,23 @@ test "order proposes a search list, and shows all that it changes" with scenario
         keep PATH=/gen3:/current:/gen1
         wanted cc
           wins     /current/cc -> /gen2/cc-2
+      """)
+  })
+}
+
+test "order doesn't count another path to the same file as a change" with scenarios {
+  with_lab("bench a /scripts:/gen1:/links\nwant ld /gen2/ld", () => {
+    for path in ["/bin/env", "/gen1/ld"] { make_program(path) }
+    make_link("/links/ld", "/gen2/ld")
+    make_link("/links/cc", "/gen1/cc")
+    make_file("/scripts/build", "#!/bin/env cc\n")
+
+    expect_output("order lab", 0, """
+      bench a
+        use PATH=/scripts:/links:/gen1
+        wanted ld
+          was      /gen1/ld
+          wins     /links/ld -> /gen2/ld
       """)
   })
 }

@@ -60,26 +60,23 @@ pub fn hidden(survey: Survey, benches: [Bench]) -> Report {
 // together, with the paths that the first of them uses.
 pub fn differences(survey: Survey, benches: [Bench]) -> Report {
   claim terminates
+  claim result.has_findings
+    == any name, _ in survey.commands { not outcome.all_agree(survey, benches, name) }
+  claim if not result.has_findings { result.text == "no differences\n" }
+
+  found = outcome.differences(survey, benches)
+  if found.is_empty() { return Report { text: "no differences\n" } }
 
   var report = Report {}
-  for name in survey.commands.keys().sorted() {
-    var groups = Map<outcome.Outcome, List<Size>>()
-    for at, bench in benches {
-      invariant every _, group in groups { group.size > 0 and group.all(it => it < benches.size) }
-
-      groups.get_or_insert(outcome.of(survey, bench.folders, name), []).push(at)
-    }
-
-    if groups.size < 2 { continue }
-    report.has_findings = true
-    report.text.add("{quote(name)}\n")
-    for _, group in groups {
+  for difference in found {
+    report.text.add("{quote(difference.name)}\n")
+    for group in difference.groups {
       report.text.add("  on {group.map(at => quote(benches[at].name)).join(", ")}\n")
-      report.add_winner("wins", survey, name, benches[group[0]].folders)
+      report.add_winner("wins", survey, difference.name, benches[group[0]].folders)
     }
   }
 
-  if not report.has_findings { report.text.add("no differences\n") }
+  report.has_findings = true
   report
 }
 
@@ -185,18 +182,29 @@ fn Report.add_order(edit self, survey: Survey, current: [Text], order: [Text], w
   @text.add(if order == current { "  keep" } else { "  use" })
   @text.add(" PATH={quote(order.join(":"))}\n")
 
-  wanted = Set.of(wants.map(want => Text(want.command)))
-  others = survey.commands.keys().filter(name => not wanted.has(name)).sorted()
-  for name in wanted.keys() + others {
-    after = outcome.of(survey, order, name)
-    has_changed = after != outcome.of(survey, current, name)
-    if not has_changed and not wanted.has(name) { continue }
-
-    @text.add("  {if wanted.has(name) { "wanted" } else { "also changes" }} {quote(name)}\n")
-    if has_changed { @add_winner("was", survey, name, current) }
-    @add_winner("wins", survey, name, order)
-    if after.is_broken() { @has_findings = true }
+  for name in Set.of(wants.map(want => Text(want.command))) {
+    @add_change("wanted", survey, name, current, order)
   }
+
+  for name in outcome.side_effects(survey, current, order, wants) {
+    @add_change("also changes", survey, name, current, order)
+  }
+}
+
+fn Report.add_change(
+  edit self,
+  label: Str,
+  survey: Survey,
+  name: Str,
+  current: [Text],
+  order: [Text],
+) {
+  proved require survey.commands.has(name)
+
+  @text.add("  {label} {quote(name)}\n")
+  if outcome.differs(survey, current, order, name) { @add_winner("was", survey, name, current) }
+  @add_winner("wins", survey, name, order)
+  if outcome.of(survey, order, name).is_broken() { @has_findings = true }
 }
 
 fn Report.add_contradiction(edit self, survey: Survey, folders: [Text], group: [Want]) {
