@@ -1,11 +1,13 @@
 #!/usr/bin/env python3
 """Builds random labs, and compares the program's answers with what bash, env and Linux really do.
 
-This script runs the tools that it makes, to learn the truth. Each of them prints its own path.
+This script runs the tools that it makes, to learn the truth. Each of them prints its own path,
+and then its arguments, among which are the scripts that led to it.
 """
 import itertools
 import os
 import random
+import re
 import shlex
 import shutil
 import subprocess
@@ -18,7 +20,7 @@ NAMES = ["cc", "ld", "py", "tcl"]
 
 def write_tool(path, first_line, mode=0o755):
     with open(path, "w") as file:
-        file.write(f"{first_line}\necho {shlex.quote(path)}\n")
+        file.write(f"{first_line}\nprintf '%s\\n' {shlex.quote(path)} \"$@\"\n")
     os.chmod(path, mode)
 
 
@@ -51,39 +53,74 @@ def make_folders(rng, top):
     return folders + [f"{top}/current"]
 
 
+def make_mirror(rng, folders, top):
+    """Returns new folders that have the same files, by other paths."""
+    mirror = [f"{top}/mirror{number}" for number in range(len(folders))]
+    for folder, twin in zip(folders, mirror):
+        os.mkdir(twin)
+        for name in os.listdir(folder):
+            if os.path.isfile(f"{folder}/{name}") and rng.random() < 0.5:
+                os.link(os.path.realpath(f"{folder}/{name}"), f"{twin}/{name}")
+            else:
+                os.symlink(f"{folder}/{name}", f"{twin}/{name}")
+    return mirror
+
+
 def inspect(lab, command, *names):
     result = subprocess.run(
         [PROGRAM, command, "-", *names], input=lab, text=True, capture_output=True)
     assert result.returncode in (0, 1) and not result.stderr, result
+    if command in ("hidden", "diff"):
+        is_quiet = result.stdout.endswith(("no hidden copies\n", "no differences\n"))
+        assert result.returncode == (0 if is_quiet else 1), result
     return result.stdout
 
 
-def bench_line(folders):
-    return f"bench b {shlex.quote(':'.join(folders))}\n"
+def bench_line(folders, name="b"):
+    return f"bench {name} {shlex.quote(':'.join(folders))}\n"
+
+
+def inode(path):
+    return os.stat(path).st_ino if shutil.which(path) else None
+
+
+def executable_copies(folders, name):
+    return list(filter(None, (shutil.which(name, path=folder) for folder in folders)))
+
+
+def sections(report, indent):
+    """Splits a report at each line that has just this indent, and returns the lines below each."""
+    _, *parts = re.split(rf"^{indent}(\S.*)\n", report, flags=re.MULTILINE)
+    return dict(zip(parts[::2], parts[1::2]))
 
 
 def check_which(folders, name):
+    """Returns the files that the command loads, and how that ends, with no paths in them."""
     report = inspect(bench_line(folders), "which", name)
     rows = [line.split() for line in report.splitlines()[2:]]
     labels = [row[0] for row in rows]
     chain = [row[1] for row in rows if row[0] in ("wins", "via")]
     assert (chain[0] if chain else None) == shutil.which(name, path=":".join(folders)), report
 
-    copies = [shutil.which(name, path=folder) for folder in folders]
-    files = {os.stat(copy).st_ino for copy in copies if copy}
+    files = set(map(inode, executable_copies(folders, name)))
     assert labels.count("hidden") == max(len(files) - 1, 0), report
+
+    remarks = [row for row in rows if row[0] in ("fails", "note")]
+    ending = [row[0] if "/" in row[1] else " ".join(row) for row in remarks]
+    outcome = (*map(inode, chain), *ending)
 
     is_endless = "over and over" in report
     try:
-        printed = subprocess.run(
+        lines = subprocess.run(
             [BASH, "--norc", "-c", f"exec {name}"], env={"PATH": ":".join(folders)}, text=True,
             stdin=subprocess.DEVNULL, capture_output=True, timeout=0.1 if is_endless else 60,
-        ).stdout.strip()
+        ).stdout.splitlines()
         assert not is_endless, report
     except subprocess.TimeoutExpired:
         assert is_endless, report
-        return
+        return outcome
 
+    printed = lines[0] if lines else ""
     if not chain or "fails" in labels:
         assert not printed, (report, printed)
     elif "note" in labels:
@@ -92,6 +129,42 @@ def check_which(folders, name):
         assert os.path.samefile(printed, started[-1]), (report, printed)
     else:
         assert chain[-1] == SH and os.path.samefile(printed, chain[-2]), (report, printed)
+        scripts = [path for path in chain[:-2] if path != ENV]
+        assert [line for line in lines[1:] if "/" in line] == scripts[::-1], (report, lines)
+    return outcome
+
+
+def check_hidden(folders):
+    expected = {}
+    for name in NAMES:
+        first_paths = {}
+        for copy in executable_copies(folders, name):
+            first_paths.setdefault(inode(copy), copy)
+        if len(first_paths) > 1:
+            expected[name] = list(first_paths.values())[1:]
+
+    report = inspect(bench_line(folders), "hidden")
+    shown = {
+        name: re.findall(r"^    hidden +(\S+)", rows, re.MULTILINE)
+        for name, rows in sections(report, "  ").items()
+    }
+    assert shown == (expected or {"no hidden copies": []}), report
+
+
+def check_diff(benches):
+    """Returns what's expected: for each command that differs, the groups of benches that agree."""
+    expected = {}
+    for name in NAMES:
+        groups = {}
+        for bench, folders in benches.items():
+            groups.setdefault(check_which(folders, name), []).append(bench)
+        if len(groups) > 1:
+            expected[name] = [f"on {', '.join(group)}" for group in groups.values()]
+
+    report = inspect("".join(map(bench_line, benches.values(), benches)), "diff")
+    shown = {name: list(sections(rows, "  ")) for name, rows in sections(report, "").items()}
+    assert shown == (expected or {"no differences": []}), report
+    return expected
 
 
 def selects(folders, wants):
@@ -108,6 +181,15 @@ def check_order(folders, wants):
     if "PATH=" in report:
         order = shlex.split(report.splitlines()[1])[1].removeprefix("PATH=").split(":")
         assert sorted(order) == sorted(folders) and selects(order, wants), report
+
+        changed = check_diff({"before": folders, "after": order})
+        wanted = dict(wants)
+        rows = [f"wanted {name}" for name in wanted]
+        rows += [f"also changes {name}" for name in changed if name not in wanted]
+        shown = sections(report, "  ")
+        assert list(shown)[1:] == rows, report
+        for row in rows:
+            assert ("    was " in shown[row]) == (row.split()[-1] in changed), report
         return
 
     groups = report.split("\n  th")[1:]
@@ -124,10 +206,13 @@ def main():
         rng = random.Random(seed)
         folders = make_folders(rng, os.path.abspath(f"lab{seed}"))
         rng.shuffle(folders)
-        for name in NAMES:
-            check_which(folders, name)
+        check_hidden(folders)
         names = rng.sample(NAMES, rng.randint(1, 4))
         check_order(folders, [(name, f"{rng.choice(folders)}/{name}") for name in names])
+
+        check_diff({"a": folders, "b": rng.sample(folders, 5), "c": rng.sample(folders, 3)})
+        mirror = make_mirror(rng, folders, os.path.abspath(f"lab{seed}"))
+        assert not check_diff({"a": folders, "b": mirror})
 
     # Linux gives up on scripts that are nested too deeply.
     os.mkdir("nested")

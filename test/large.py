@@ -2,6 +2,7 @@
 """Runs each command on a very large lab: 60 folders, 10,000 commands, 20 benches."""
 import os
 import random
+import re
 import subprocess
 import time
 
@@ -18,7 +19,8 @@ for name, places in holders.items():
         os.write(file, b"\x7fELF")
         os.close(file)
 
-benches = "".join(f"bench b{n} '{':'.join(rng.sample(folders, 60))}'\n" for n in range(20))
+orders = [rng.sample(folders, 60) for _ in range(20)]
+benches = "".join(f"bench b{n} '{':'.join(order)}'\n" for n, order in enumerate(orders))
 
 
 def inspect(command, wants, exit_code):
@@ -34,7 +36,12 @@ def inspect(command, wants, exit_code):
 assert inspect("which", {}, 0).count("    wins ") == 20 * len(holders)
 hidden_copies = sum(len(places) - 1 for places in holders.values())
 assert inspect("hidden", {}, 1).count("    hidden ") == 20 * hidden_copies
-inspect("diff", {}, 1)
+
+differing = [
+    name for name, places in holders.items()
+    if len({min(places, key=order.index) for order in orders}) > 1
+]
+assert re.findall(r"^\S+", inspect("diff", {}, 1), re.MULTILINE) == sorted(differing)
 
 # One order gives all of these, so every bench has to get one that does.
 possible = {name: min(holders[name], key=folders.index) for name in list(holders)[:300]}
