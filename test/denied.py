@@ -1,0 +1,157 @@
+#!/usr/bin/env python3
+"""Tries folders and files that the user really can't enter, list or read.
+
+What couldn't be seen must never be passed off as not being there.
+"""
+import ctypes
+import os
+import shutil
+import subprocess
+import sys
+import textwrap
+
+PR_CAPBSET_DROP, CAP_DAC_OVERRIDE, CAP_DAC_READ_SEARCH = 24, 1, 2
+BASH, ENV, TRUE = shutil.which("bash"), shutil.which("env"), shutil.which("true")
+TOP = os.getcwd()
+
+
+def run(arguments, **options):
+    return subprocess.run(arguments, text=True, capture_output=True, **options)
+
+
+def make_tools():
+    for folder in ["open", "blind", "shut", "shut/inner", "names_only", "links", "scripts"]:
+        os.mkdir(folder)
+        shutil.copy(TRUE, f"{folder}/cc")
+    for path in ["blind/secret", "blind/py", "shut/py", "open/ld", "open/sealed", "env"]:
+        shutil.copy(ENV if path == "env" else TRUE, path)
+
+    os.remove("links/cc")
+    os.symlink(f"{TOP}/shut/cc", "links/cc")
+    lines = {"sign": f"{TOP}/env py", "stale": f"{TOP}/shut/py", "private": f"{TOP}/env cc"}
+    for name, line in lines.items():
+        with open(f"scripts/{name}", "w") as file:
+            file.write(f"#!{line}\n")
+        os.chmod(f"scripts/{name}", 0o755)
+
+    # Only others may execute this one, which is no use to its owner.
+    os.chmod("scripts/cc", 0o655)
+
+
+def expect(arguments, lab, exit_code, output, warnings=()):
+    """In the lab and in what's expected, / stands for the folder that this script runs in."""
+    lab = lab.replace(" /", f" {TOP}/").replace(":/", f":{TOP}/")
+    command, *names = arguments.split()
+    result = run([os.environ["PROGRAM"], command, "-", *names], input=lab)
+    actual = (result.returncode, result.stdout.replace(TOP, ""), result.stderr.replace(TOP, ""))
+    stderr = "".join(f"whichtool: warning: {warning}\n" for warning in warnings)
+    assert actual == (exit_code, textwrap.dedent(output).lstrip("\n"), stderr), (lab, *actual)
+
+
+def bash_starts(name, *folders):
+    search_list = ":".join(f"{TOP}/{folder}" for folder in folders)
+    return run([BASH, "--norc", "-c", name], env={"PATH": search_list}).returncode == 0
+
+
+def check_folders_that_cannot_be_entered():
+    for folder in ["shut", "shut/inner", "names_only"]:
+        warning = f"/{folder} can't be entered by this user"
+        assert not bash_starts("cc", folder)
+        expect("which cc", f"bench a /{folder}:/open", 0, """
+            bench a
+              cc
+                wins     /open/cc
+            """, [warning])
+        expect("hidden", f"bench a /open:/{folder}", 0, "bench a\n  no hidden copies\n", [warning])
+        expect("diff", f"bench a /open\nbench b /{folder}:/open", 0, "no differences\n", [warning])
+
+
+def check_files_behind_such_a_folder():
+    assert not bash_starts("cc", "links", "scripts") and not bash_starts("stale", "scripts")
+    expect("which cc stale", "bench a /links:/scripts", 1, """
+        bench a
+          cc
+            skipped  /links/cc -> /shut/cc (in a folder that can't be entered)
+            skipped  /scripts/cc (no execute permission)
+            not found
+          stale
+            wins     /scripts/stale
+              via    /shut/py
+              fails  /shut/py: in a folder that can't be entered
+        """)
+    expect("order", "bench a /open\nwant cc /shut/cc", 1, """
+        bench a
+          this want can't be met
+            line 2: want cc /shut/cc
+              /shut/cc (in a folder that can't be entered)
+        """)
+
+
+def check_a_folder_that_cannot_be_listed():
+    warnings = ["/blind can't be listed, so only commands that are named elsewhere were looked for"]
+    assert bash_starts("secret", "blind") and bash_starts("sign", "scripts", "blind")
+
+    # These commands are known from another folder, the command line, a script and a want.
+    expect("hidden", "bench a /blind:/open", 1, """
+        bench a
+          cc
+            wins     /blind/cc
+            hidden   /open/cc
+        """, warnings)
+    expect("which secret sign", "bench a /scripts:/blind", 0, """
+        bench a
+          secret
+            wins     /blind/secret
+          sign
+            wins     /scripts/sign
+              via    /env
+              via    /blind/py
+        """, warnings)
+    expect("order", "bench a /blind\nwant secret /blind/secret", 0, """
+        bench a
+          keep PATH=/blind
+          wanted secret
+            wins     /blind/secret
+        """, warnings)
+
+
+def check_files_that_cannot_be_read():
+    assert bash_starts("sealed", "open")
+    expect("which sealed private", "bench a /scripts:/open", 0, """
+        bench a
+          sealed
+            wins     /open/sealed
+              note   /open/sealed can't be read, so any interpreter that it has is unknown
+          private
+            wins     /scripts/private
+              note   /scripts/private can't be read, so any interpreter that it has is unknown
+        """)
+
+
+def main():
+    # Root ignores permissions, so it gives that power up for the programs that this script starts.
+    if os.geteuid() == 0:
+        for capability in [CAP_DAC_OVERRIDE, CAP_DAC_READ_SEARCH]:
+            ctypes.CDLL(None).prctl(PR_CAPBSET_DROP, ctypes.c_ulong(capability))
+
+    make_tools()
+    modes = {"blind": 0o111, "shut": 0, "names_only": 0o444}
+    modes |= {"open/sealed": 0o111, "scripts/private": 0o111}
+    try:
+        for path, mode in modes.items():
+            os.chmod(path, mode)
+        if run(["ls", "shut"]).returncode == 0:
+            with open(os.environ["SKIP_FILE"], "w") as file:
+                file.write("permissions aren't enforced for this user")
+            sys.exit()
+
+        check_folders_that_cannot_be_entered()
+        check_files_behind_such_a_folder()
+        check_a_folder_that_cannot_be_listed()
+        check_files_that_cannot_be_read()
+    finally:
+        for path in modes:
+            os.chmod(path, 0o755)
+
+
+main()
