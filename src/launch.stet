@@ -26,6 +26,14 @@ pub fn Ending.is_failure(self) -> Bool {
   }
 }
 
+// Whether more may be loaded than could be worked out.
+pub fn Ending.is_unknown(self) -> Bool {
+  match self {
+    :unreadable | :unclear_env => true
+    :starts | :blocked | :not_found(_) | :too_deep | :endless | :no_format => false
+  }
+}
+
 // Both lists have the same files, in the same order, for each command that a script asks env for.
 pub spec fn are_alike_to_env(survey: Survey, one: [Text], other: [Text]) -> Bool {
   every _, header in survey.headers {

@@ -49,8 +49,12 @@ fn take_survey(benches: [Bench], asked: [Lead]) -> Survey {
   }
 
   result = scan.survey(benches.flat_map(bench => bench.folders), asked)
-  for warning in report.folder_warnings(result) { io.print_error("whichtool: warning: {warning}") }
+  warn(report.folder_warnings(result))
   result
+}
+
+fn warn(warnings: [Text]) {
+  for warning in warnings { io.print_error("whichtool: warning: {warning}") }
 }
 
 fn run(options: Options) -> Report {
@@ -67,12 +71,16 @@ fn run(options: Options) -> Report {
     :diff(file) => {
       benches = read_lab(file, options.benches).benches
       if benches.size < 2 { fail Refusal.nothing_to_compare }
-      report.differences(take_survey(benches, []), benches)
+      found = take_survey(benches, [])
+      warn(report.comparison_warnings(found, benches))
+      report.differences(found, benches)
     }
     :order(file) => {
       Lab { benches, wants } = read_lab(file, options.benches)
       if wants.is_empty() { fail Refusal.no_wants }
-      report.orders(take_survey(benches, scan.leads_of(wants)), benches, wants)
+      found = take_survey(benches, scan.leads_of(wants))
+      warn(report.comparison_warnings(found, benches))
+      report.orders(found, benches, wants)
     }
   }
 }

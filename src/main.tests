@@ -171,6 +171,21 @@ test "diff ignores the path by which env finds an interpreter" with scenarios {
   })
 }
 
+test "diff and order warn of a winner whose interpreters can't be worked out" with scenarios {
+  with_lab("bench a /scripts:/gen2\nbench b /scripts:/current\nwant cc /gen2/cc", () => {
+    make_program("/bin/env")
+    make_file("/scripts/ld", "#!/bin/env -S -u X cc\n")
+    make_file("/gen2/ld", "#!/bin/env -S -u X cc\n")
+    warning = "whichtool: warning: what ld loads isn't fully known, so a difference may be missed\n"
+    expect run_command("diff lab") == CommandResult { stdout: "no differences\n", stderr: warning }
+    expect run_command("order lab").stderr == warning
+
+    // A hidden copy isn't started, so it doesn't matter what it would load.
+    make_program("/scripts/ld")
+    expect_output("diff lab", 0, "no differences")
+  })
+}
+
 test "order proposes a search list, and shows all that it changes" with scenarios {
   with_lab("{two_benches}want cc /gen2/cc-2", () => {
     make_program("/gen1/ld")

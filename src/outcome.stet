@@ -164,3 +164,5 @@ fn group_benches(survey: Survey, benches: [Bench], name: Str) -> List<List<Size>
 
 // Whether there's a winner that's known not to start.
 pub fn Outcome.is_broken(self) -> Bool { self is :runs(_, _, ending) and ending.is_failure() }
+
+pub fn Outcome.is_unknown(self) -> Bool { self is :runs(_, _, ending) and ending.is_unknown() }

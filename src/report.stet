@@ -114,6 +114,20 @@ pub fn folder_warnings(survey: Survey) -> List<Text> {
   warnings
 }
 
+// Returns a line for each command that may differ between two search lists without that being seen.
+pub fn comparison_warnings(survey: Survey, benches: [Bench]) -> List<Text> {
+  claim terminates
+
+  var warnings = List<Text>()
+  for name in survey.commands.keys().sorted() {
+    if benches.any(bench => outcome.of(survey, bench.folders, name).is_unknown()) {
+      warnings.push("what {quote(name)} loads isn't fully known, so a difference may be missed")
+    }
+  }
+
+  warnings
+}
+
 table folder_problem(state: FolderState) -> Str? {
   :listed       => none
   :unlisted     => "can't be listed, so only commands that are named elsewhere were looked for"

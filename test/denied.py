@@ -20,10 +20,10 @@ def run(arguments, **options):
 
 
 def make_tools():
-    for folder in ["open", "blind", "shut", "shut/inner", "names_only", "links", "scripts"]:
+    for folder in ["open", "other", "blind", "shut", "shut/inner", "names_only", "links", "scripts"]:
         os.mkdir(folder)
         shutil.copy(TRUE, f"{folder}/cc")
-    for path in ["blind/secret", "blind/py", "shut/py", "open/ld", "open/sealed", "env"]:
+    for path in ["blind/secret", "blind/py", "shut/py", "open/ld", "scripts/sealed", "env"]:
         shutil.copy(ENV if path == "env" else TRUE, path)
 
     os.remove("links/cc")
@@ -116,16 +116,37 @@ def check_a_folder_that_cannot_be_listed():
 
 
 def check_files_that_cannot_be_read():
-    assert bash_starts("sealed", "open")
+    assert bash_starts("sealed", "scripts")
     expect("which sealed private", "bench a /scripts:/open", 0, """
         bench a
           sealed
-            wins     /open/sealed
-              note   /open/sealed can't be read, so any interpreter that it has is unknown
+            wins     /scripts/sealed
+              note   /scripts/sealed can't be read, so any interpreter that it has is unknown
           private
             wins     /scripts/private
               note   /scripts/private can't be read, so any interpreter that it has is unknown
         """)
+
+    # The two orders give `private` different interpreters, but that can't be seen.
+    warnings = [
+        f"what {name} loads isn't fully known, so a difference may be missed"
+        for name in ["private", "sealed"]
+    ]
+    lab = "bench a /scripts:/open:/other\nbench b /scripts:/other:/open\nwant cc /other/cc"
+    expect("diff", lab, 1, """
+        cc
+          on a
+            wins     /open/cc
+          on b
+            wins     /other/cc
+        """, warnings)
+    expect("order -b a", lab, 0, """
+        bench a
+          use PATH=/scripts:/other:/open
+          wanted cc
+            was      /open/cc
+            wins     /other/cc
+        """, warnings)
 
 
 def main():
@@ -136,7 +157,7 @@ def main():
 
     make_tools()
     modes = {"blind": 0o111, "shut": 0, "names_only": 0o444}
-    modes |= {"open/sealed": 0o111, "scripts/private": 0o111}
+    modes |= {"scripts/sealed": 0o111, "scripts/private": 0o111}
     try:
         for path, mode in modes.items():
             os.chmod(path, mode)
