@@ -37,10 +37,7 @@ pub fn entry_at(path: Str) -> Entry {
 }
 
 pub fn read_header(path: Str) -> Header {
-  file = file_details.open_regular_file(path_of(path)) catch io.Error { reason: :denied, .. } {
-    return :unreadable
-  }
-
+  file = open_if_allowed(path) else return :unreadable
   var start = List.filled(header.size, u8(0))
   count = file.read_at(0, edit start)
   header.parse(start[..count])
@@ -48,6 +45,16 @@ pub fn read_header(path: Str) -> Header {
 
 pub fn join(folder: Str, name: Str) -> Text {
   if folder.ends_with("/") { "{folder}{name}" } else { "{folder}/{name}" }
+}
+
+fn open_if_allowed(path: Str) -> io.File? {
+  file_details.open_regular_file(path_of(path)) catch io.Error { reason: :denied, .. } {
+    // A link is also refused if the disk fails while it's examined, so try the file's own path.
+    file_details.open_regular_file(path_of(io.real_path(path_of(path)))) catch e {
+      if is_out_of_reach(e) { return none }
+      fail e
+    }
+  }
 }
 
 fn target_of(path: Str) -> Target {

@@ -2,7 +2,7 @@ import file_details
 import io
 import system { Disk, FakeDisk, Fs }
 import unix { FileControl, FileInfo }
-import ./fixtures { make_link, make_program }
+import ./fixtures { make_file, make_link, make_program }
 
 with Fs, Disk, FileInfo, FileControl = FakeDisk.new()
 
@@ -106,4 +106,25 @@ test "a failing disk ends the survey, and isn't taken for a missing file" {
   }
 
   expect survey(["/a"], []) fails io.Error { reason: :other, .. }
+}
+
+test "whichever call fails, the survey fails too or loses nothing" {
+  make_program("/bin/env")
+  make_program("/real/py-3")
+  make_link("/a/py", "../real/py-3")
+  make_link("/a/cc", "gone")
+  make_file("/b/cc", "#!/bin/env py\n")
+  folders: List<Text> = ["/a", "/b"]
+  whole = survey(folders, [])
+
+  found = simulate(() => survey(folders, [])) catch _ { return }
+  expect found.folders == whole.folders and found.commands == whole.commands
+  expect found.paths == whole.paths and found.headers == whole.headers
+}
+
+test "a disk's error at a link isn't taken for a file that can't be read" {
+  make_program("/real/cc")
+  make_link("/a/cc", "../real/cc")
+  FileInfo.stat.answer_next(:failed(:other))
+  expect disk.read_header("/a/cc") == :program
 }

@@ -20,7 +20,7 @@ def run(arguments, **options):
 
 
 def make_tools():
-    for folder in ["open", "other", "blind", "shut", "shut/inner", "names_only", "links", "scripts"]:
+    for folder in "open other blind shut shut/inner names_only links scripts".split():
         os.mkdir(folder)
         shutil.copy(TRUE, f"{folder}/cc")
     for path in ["blind/secret", "blind/py", "shut/py", "open/ld", "scripts/sealed", "env"]:
