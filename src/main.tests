@@ -105,6 +105,46 @@ test "which follows the winner's interpreters, and says if it can't start" with 
   })
 }
 
+test "a launch that fails is a finding, and one that's unknown is only a note" with scenarios {
+  (line, exit_code, remark) = each(
+    ("/scripts/x", 1, "fails  scripts are nested more deeply than Linux allows"),
+    ("/bin/env x", 1, "fails  env starts the same script over and over"),
+    ("/bin/env -S A=1", 1, "fails  env starts the same script over and over"),
+    ("/gen1", 1, "fails  /gen1: not a regular file"),
+    ("/loop", 1, "fails  /loop: a loop of links, or too long a name"),
+    (
+      "/bin/env -i",
+      0,
+      "note   what env starts is unknown, since it's given options, quotes or variables",
+    ),
+  )
+
+  with_lab("bench a /scripts", () => {
+    make_program("/bin/env")
+    make_link("/loop", "loop")
+    make_file("/scripts/x", "#!{line}\n")
+    result = run_command("which lab")
+    expect result.exit_code == exit_code and result.stdout.ends_with("\n      {remark}\n")
+  })
+}
+
+test "which leaves out the commands that only other benches have" with scenarios {
+  with_lab("bench a /gen2\nbench b /gen1", () => expect_output("which lab", 0, """
+    bench a
+      cc
+        wins     /gen2/cc -> /gen2/cc-2
+      cc-2
+        wins     /gen2/cc-2
+      ld
+        wins     /gen2/ld
+    bench b
+      cc
+        wins     /gen1/cc
+      flash
+        wins     /gen1/flash
+    """))
+}
+
 test "hidden shows only the commands that have two different files" with scenarios {
   with_lab("bench a /gen2:/current:/gen1\nbench b /gen3:/gen2:/current", () => {
     expect_output("hidden lab", 1, """

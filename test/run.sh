@@ -49,3 +49,9 @@ bench a
 END
 
 [ ! -e was-run ] || { echo "a program that was found has been run"; exit 1; }
+
+# A report that couldn't be written isn't passed off as complete.
+code=0
+"$PROGRAM" which lab > /dev/full 2> errors || code=$?
+[ "$code" = 3 ] || { echo "lost output: exited with $code"; exit 1; }
+grep -q "the output is incomplete" errors
