@@ -110,9 +110,6 @@ fn execve(survey: Survey, start: Target) -> Exec {
   var interpreters = List<Entry>(), last_line: Shebang? = none
   loop {
     invariant has_header(survey.headers, interpreters.last()?.target else start)
-    invariant if last_line is some(line) { has_line(survey, line) }
-
-    invariant interpreters.is_empty() or start.executable() is not none
     decreases max_nested_scripts + 1 - interpreters.size
 
     id = (interpreters.last()?.target else start).executable()

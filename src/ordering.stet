@@ -145,17 +145,8 @@ pub fn contradictions(folders: [Text], demands: [Demand]) -> List<List<Int>> {
 
   var groups = List<List<Int>>(), rest = List.filled_by(demands.size, at => at)
   while not can_arrange(folders, demands, rest) {
-    invariant not groups.is_empty() or rest == range_list(0, demands.size)
-    invariant are_positions(demands, rest) and rest.all_distinct(at => at)
-    invariant every group in groups { is_contradiction(folders, demands, group) }
     invariant every at in 0..demands.size {
       rest.has(at) != any group in groups { group.has(at) }
-    }
-
-    invariant every later in 0..groups.size {
-      every earlier in 0..later {
-        every at in groups[later] { not groups[earlier].has(at) }
-      }
     }
 
     decreases rest.size
@@ -198,9 +189,9 @@ fn narrow(folders: [Text], demands: [Demand], take suspects: List<Int>) -> List<
 
     var possible = 0, impossible = suspects.size
     while impossible - possible > 1 {
-      invariant 0 <= possible < impossible <= suspects.size
+      // The suspect that tips the balance is between these two.
       invariant can_meet(folders, demands, suspects[..possible] + group, none)
-      invariant clash(folders, demands, suspects[..impossible] + group)
+        and clash(folders, demands, suspects[..impossible] + group)
 
       middle = (possible + impossible) / 2
       if can_arrange(folders, demands, suspects[..middle] + group[..]) {

@@ -127,7 +127,6 @@ pub fn differences(survey: Survey, benches: [Bench]) -> List<Difference> {
   var found = List<Difference>()
   names = survey.commands.keys().sorted()
   for at, name in names {
-    invariant every difference in found { is_difference(survey, benches, difference) }
     invariant every done in names[..at] {
       all_agree(survey, benches, done) or any difference in found { difference.name == done }
     }

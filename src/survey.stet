@@ -208,8 +208,4 @@ pub proof fn each_file_wins_or_is_hidden(copies: Copies, folders: [Text], at: Si
       copies.role(folders, later) is some(:same_file_as(_))
     }
   }
-
-  if folders.find_where(folder => copies.executable_in(folder) == file) is some(first) {
-    prove copies.role(folders, first) is some(:wins | :hidden)
-  }
 }

@@ -102,6 +102,7 @@ pub proof fn paths_are_ignored(
       and started.size < survey.headers.size {
     command = execve(survey, start).last_line?.env_command()
     if command is some(:search(name)) {
+      // On both lists env chooses from the same files, so it chooses the same one.
       env_chooses_among_files(survey, one, name)
       env_chooses_among_files(survey, other, name)
       if env_target(survey, one, name) is some(next) {

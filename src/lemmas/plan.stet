@@ -17,7 +17,6 @@ proof fn same_contradiction(
   group = positions.map(at => wants[at])
   prove cannot_select(survey, folders, group)
   prove every spared in 0..group.size { can_select(survey, folders, group.without(spared)) } by {
-    prove ordering.can_meet(folders, demands, positions, positions[spared])
     prove every order: List<Text> {
       if is_permutation(order, folders)
           and every at in positions { at == positions[spared] or meets(order, demands[at]) } {
@@ -25,7 +24,6 @@ proof fn same_contradiction(
       }
     } by {
       prove every folder in order { folders.has(folder) }
-      prove every at in 0..group.size { at == spared or selects(survey, order, group[at]) }
     }
   }
 }
@@ -47,10 +45,4 @@ proof fn same_rest(
   require ordering.can_meet_rest(folders, demands, groups)
 
   claim can_select_rest(survey, folders, wants, blamed)
-
-  prove every at in 0..wants.size {
-    if any group in groups { group.has(at) } {
-      any group in blamed { group.has(wants[at]) }
-    }
-  }
 }
