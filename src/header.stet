@@ -4,6 +4,7 @@ import system
 pub const size = 256  // The kernel reads no more than this to find an interpreter.
 
 const blank = ascii_set(" \t")
+const blank_to_env = ascii_set(" \t\r\u{b}\u{c}")
 const special_to_env = ascii_set(`'"\$#`)
 
 // Linux passes all that follows the interpreter as one argument, even if it has spaces.
@@ -60,7 +61,8 @@ pub fn Shebang.env_command(self) -> EnvCommand? {
 
 // Finds the command in the line that follows env's -S. Words after the command don't matter.
 fn split_command(line: Str) -> EnvCommand {
-  for word in line.words() {
+  for word in line.split_in(blank_to_env) {
+    if word.is_empty() { continue }
     if word.starts_with("-")
         or word.starts_with("PATH=")
         or word.find_in(special_to_env) is not none {

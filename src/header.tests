@@ -49,6 +49,7 @@ test env_command_of {
   "/usr/bin/env"                        => :script_itself
   "/usr/bin/env LANG=C python"          => :script_itself
   "/usr/bin/env -S python -c 'a b'"     => :search("python")
+  "/usr/bin/env -S python\u{b}-u"       => :search("python")
   "/usr/bin/env -SLANG=C python"        => :search("python")
   "/usr/bin/env --split-string=perl -w" => :search("perl")
   "/usr/bin/env -S PATH=/opt python"    => :unclear
