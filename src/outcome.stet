@@ -79,7 +79,7 @@ pub fn of(survey: Survey, folders: [Text], name: Str) -> Outcome {
   claim is_outcome(survey, folders, name, result)
 
   winner = survey.commands[name].winner(folders) else return :not_found
-  file = winner.executable() else panic("a winner can be executed")
+  file = winner.executable() else never
   started = launch.follow(survey, folders, winner)
   :runs(file, started.interpreters.map(entry => entry.executable()), started.ending)
 }

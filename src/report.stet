@@ -150,7 +150,7 @@ fn Report.add_command(edit self, survey: Survey, name: Str, folders: [Text]) {
   @text.add("  {quote(name)}\n")
   for at, folder in folders {
     entry = copies.by_folder.get(folder) else continue
-    match copies.role(folders, at) else panic("every entry has a role") {
+    match copies.role(folders, at) else never {
       :wins => @add_winner("wins", survey, name, folders)
       :hidden => @add_row("hidden", route(entry))
       :same_file_as(earlier) => @add_row("same", "{route(entry)} (the file at {quote(earlier)})")
