@@ -82,24 +82,40 @@ The compiler checks that the program can't start another program or change a fil
 These are **proved**, for any survey:
 - The winner is the first regular file on the search list that may be executed, so a broken link or
   a file without execute permission never wins.
-- Another path to the winning file is never called hidden, and a command counts as hiding a copy
-  exactly when two folders have different executable files for it.
+- Every other executable file is called hidden, once, at the first path to it. Another path to the
+  winning file never is, and `same` is only said of a second path to one file. A command counts as
+  hiding a copy exactly when two folders have different executable files for it.
+- `diff` picks a command exactly when two benches have different winning files for it, or its launch
+  loads different files or ends differently, and it groups just the benches that agree. By the same
+  test, `order` picks the commands that it also changes.
+- Paths play no part in that. Two search lists agree on a command if one file wins on both, and they
+  have the same files in the same order for each name that a script asks env for. Here a loop of
+  links counts as a file, since it stops env.
 - A proposed order has exactly the bench's folders, and selects every wanted file.
 - Wants are only refused if no list of the bench's folders would select them all. At least one
-  group of wants is then named, and no such list would satisfy any group that's named.
+  group of the lab's wants is then named. No such list would satisfy a group, but some order would
+  if any one of its wants were dropped, and some order satisfies all the wants that aren't named.
+- A survey has a record of each interpreter that its scripts name, and of all that was asked about.
+  No lookup in it can fail, and nor can any index or sum in the program's own code.
+- Following a script's interpreters always ends, and so does making each report from a survey.
 
-These are **only tested**:
-- That the survey matches the disk, following links and interpreters, comparing benches, reading the
-  lab file, and wording the reports. test/against_linux.py builds random labs, and compares `which`
-  and `order` with what bash, env and the kernel really do.
-- That each want in a contradiction is needed for it, that an order which already works is kept, and
-  that other commands keep their copies where they can. These are compared with trying every order
-  of a few folders.
+The proofs start at the survey, and stop before the wording. These are **only tested**:
+- That the survey matches the disk, and that #! lines and env are followed as Linux follows them.
+  test/against_linux.py builds random labs, and compares all four commands with what bash, env and
+  the kernel really do.
+- That what couldn't be seen isn't passed off as not being there. test/denied.py tries folders and
+  files that really can't be entered, listed or read, and a simulation makes the disk fail during a
+  survey.
+- That an order which already works is kept, and that other commands keep their copies where they
+  can. These are compared with trying every order of a few folders.
+- Reading the lab file, wording the reports, and the exit codes.
 
 ## Limits
 - It doesn't know a shell's aliases, functions, builtins or remembered paths, or what a wrapper
   script runs after its first line.
 - An ELF file is taken to start. Its processor, loader and libraries aren't checked, and nor are
   `binfmt_misc` rules.
-- With 60 folders and 10,000 commands scattered among them, `order` takes under a second for each
+- env is known by its name on the #! line, and has to be an ELF file. It isn't followed under
+  another name, or when it's started by env itself.
+- With 60 folders and 10,000 commands scattered among them, `order` takes about a second for each
   bench, and the others far less. With 200 folders and 50,000 commands, it takes minutes.
