@@ -31,8 +31,8 @@
   order. Warnings go to standard error, and don't change the exit code.
 - A folder that can be entered but not listed gets a warning, and is searched for every command
   that's known from another folder, a want, a script or the command line.
-- `diff` and `order` warn of each winner whose interpreters aren't all known, because a file can't be
-  read or env's arguments aren't followed. It may differ in a way that they don't show.
+- `diff` and `order` warn of each winner whose interpreters aren't all known, because a file can't
+  be read or env's arguments aren't followed. It may differ in a way that they don't show.
 - Any other failure to examine a file, such as a disk's error, ends the run with no report.
 - A command's name has to match a folder's listing exactly, even on a disk that ignores case.
 - `#!/usr/bin/env NAME` is searched for on the bench's own list, as env does it: a copy whose
