@@ -211,6 +211,32 @@ test "diff ignores the path by which env finds an interpreter" with scenarios {
   })
 }
 
+test "a folder that's a loop of links stops env, but not the shell" with scenarios {
+  with_lab("bench a /scripts:/gen1\nbench b /scripts:/loop:/gen1\nbench c /loop", () => {
+    make_program("/bin/env")
+    make_link("/loop", "loop")
+    make_file("/scripts/build", "#!/bin/env cc\n")
+
+    expect run_command("diff lab -b a -b b").stdout == """
+      build
+        on a
+          wins     /scripts/build
+            via    /bin/env
+            via    /gen1/cc
+        on b
+          wins     /scripts/build
+            via    /bin/env
+            via    /loop/cc
+            fails  /loop/cc: a loop of links, or too long a name
+
+      """
+
+    // It holds no copy of anything.
+    expect run_command("which lab -b b cc").stdout == "bench b\n  cc\n    wins     /gen1/cc\n"
+    expect run_command("which lab").stdout.ends_with("\nbench c\n")
+  })
+}
+
 test "diff and order warn of a winner whose interpreters can't be worked out" with scenarios {
   with_lab("bench a /scripts:/gen2\nbench b /scripts:/current\nwant cc /gen2/cc", () => {
     make_program("/bin/env")
