@@ -53,6 +53,15 @@ def make_folders(rng, top):
     return folders + [f"{top}/current"]
 
 
+def make_odd_folder(rng, top):
+    """Returns an entry for a search list that leads to no folder."""
+    os.symlink("odd_loop", f"{top}/odd_loop")
+    os.symlink("odd_gone", f"{top}/odd_link")
+    write_tool(f"{top}/odd_file", f"#!{SH}")
+    names = ["loop", "loop/bin", "link", "gone", "file", "file/bin", "long" * 70]
+    return f"{top}/odd_{rng.choice(names)}"
+
+
 def make_mirror(rng, folders, top):
     """Returns new folders that have the same files, by other paths."""
     mirror = [f"{top}/mirror{number}" for number in range(len(folders))]
@@ -69,7 +78,11 @@ def make_mirror(rng, folders, top):
 def inspect(lab, command, *names):
     result = subprocess.run(
         [PROGRAM, command, "-", *names], input=lab, text=True, capture_output=True)
-    assert result.returncode in (0, 1) and not result.stderr, result
+    assert result.returncode in (0, 1), result
+
+    # Each odd folder gets a warning, and nothing else does.
+    warned = [line.split()[2] for line in result.stderr.splitlines()]
+    assert set(warned) == set(re.findall(r"[^\s:']*/odd_[^\s:']*", lab)), result
     if command in ("hidden", "diff"):
         is_quiet = result.stdout.endswith(("no hidden copies\n", "no differences\n"))
         assert result.returncode == (0 if is_quiet else 1), result
@@ -213,6 +226,9 @@ def main():
         check_diff({"a": folders, "b": rng.sample(folders, 5), "c": rng.sample(folders, 3)})
         mirror = make_mirror(rng, folders, os.path.abspath(f"lab{seed}"))
         assert not check_diff({"a": folders, "b": mirror})
+
+        odd = folders + [make_odd_folder(rng, os.path.abspath(f"lab{seed}"))]
+        check_diff({"a": folders, "b": odd[::-1], "c": rng.sample(odd, 6)})
 
     # Linux gives up on scripts that are nested too deeply.
     os.mkdir("nested")
