@@ -36,9 +36,9 @@
 - Any other failure to examine a file, such as a disk's error, ends the run with no report.
 - A command's name has to match a folder's listing exactly, even on a disk that ignores case.
 - `#!/usr/bin/env NAME` is searched for on the bench's own list, as env does it: a copy whose
-  interpreter is missing is passed over, and a loop of links ends the search. `env -S` is followed
-  unless an option, a quote, a variable or `PATH=` comes before or in the command. Then a note says
-  that the rest is unknown.
+  interpreter is missing is passed over, and a loop of links ends the search, even if it's the
+  folder that loops. `env -S` is followed unless an option, a quote, a variable or `PATH=` comes
+  before or in the command. Then a note says that the rest is unknown.
 - A proposed order keeps other commands' copies where the wants allow. Commands that ask the same of
   the order are kept together, the largest such group first. So no further group could be kept as
   well, though another choice might change fewer commands.

@@ -4,7 +4,7 @@ import ./launch
 import ./outcome
 import ./plan
 import ./quoting { quote }
-import ./survey { Entry, FolderState, Survey }
+import ./survey { Copies, Entry, FolderState, Survey }
 
 // `has_findings` means that something needs a person's attention, and sets the exit code.
 pub data Report { text: Text = "", has_findings: Bool = false }
@@ -20,7 +20,7 @@ pub fn which(survey: Survey, benches: [Bench], named: [Text]) -> Report {
     report.add_heading(bench)
     for name in names {
       copies = survey.commands[name]
-      if named.is_empty() and not bench.folders.any(folder => copies.by_folder.has(folder)) {
+      if named.is_empty() and not bench.folders.any(folder => holds(survey, folder, copies)) {
         continue
       }
 
@@ -137,6 +137,11 @@ table folder_problem(state: FolderState) -> Str? {
   :denied       => "can't be entered by this user"
 }
 
+// A folder that's a loop of links has an entry for every command, but no copy to show.
+fn holds(survey: Survey, folder: Str, copies: Copies) -> Bool {
+  copies.by_folder.has(folder) and survey.folders.get(folder) != :unresolvable
+}
+
 fn Report.add_heading(edit self, bench: Bench) { @text.add("bench {quote(bench.name)}\n") }
 
 fn Report.add_row(edit self, label: Str, detail: Str) {
@@ -149,7 +154,8 @@ fn Report.add_command(edit self, survey: Survey, name: Str, folders: [Text]) {
   copies = survey.commands[name]
   @text.add("  {quote(name)}\n")
   for at, folder in folders {
-    entry = copies.by_folder.get(folder) else continue
+    if not holds(survey, folder, copies) { continue }
+    entry = copies.by_folder[folder]
     match copies.role(folders, at) else never {
       :wins => @add_winner("wins", survey, name, folders)
       :hidden => @add_row("hidden", route(entry))

@@ -29,8 +29,9 @@ pub fn survey(folders: [Text], asked: [Lead]) -> Survey {
     for name in listing.names { holders.get_or_insert(name, []).push(folder) }
   }
 
-  // Any command may be in a folder that can't be listed, so each is looked for there.
-  unlisted = states.keys().filter(folder => states[folder] == :unlisted)
+  // Any command may be in a folder that can't be listed, and env's search for any command ends at a
+  // loop of links. So each is looked for in both.
+  unlisted = states.keys().filter(folder => states[folder] is :unlisted | :unresolvable)
   var commands = Map<Text, Copies>(), paths = Map<Text, Entry>(), headers = Map<FileId, Header>()
   var leads = holders.map((name, _) => Lead.command(name))
   leads.extend(asked)
