@@ -1,6 +1,6 @@
 import system { Disk, FakeDisk, Fs }
 import unix { FileControl, FileInfo }
-import ./fixtures { make_link, make_program }
+import ./fixtures { make_file, make_link, make_program }
 import ./lab { CommandName }
 import ./scan
 
@@ -59,6 +59,17 @@ test "where some commands have to change, the larger group is kept" {
   for path in ["/a/cc", "/c/cc", "/a/ar", "/b/ar"] { make_program(path) }
   for path in ["/b/ld", "/c/ld", "/b/nm", "/c/nm"] { make_program(path) }
   expect plan_for(["/a", "/b", "/c"], [want("cc", "/c/cc")]) == :order(["/b", "/c", "/a"])
+}
+
+test "a script keeps the interpreter that env finds, even if that isn't the shell's winner" {
+  for path in ["/bin/env", "/b/py", "/b/cc", "/c/py", "/d/cc"] { make_program(path) }
+  make_file("/a/py", "#!/gone\n")
+  make_file("/a/sign", "#!/bin/env py\n")
+  make_link("/loop", "loop")
+
+  wants: List<Want> = [want("cc", "/d/cc")]
+  expect plan_for(["/a", "/b", "/c", "/d"], wants) == :order(["/a", "/d", "/b", "/c"])
+  expect plan_for(["/b", "/loop", "/a", "/d"], wants) == :order(["/d", "/b", "/loop", "/a"])
 }
 
 test "an order that already gives the wanted copies is kept" {
