@@ -1,4 +1,4 @@
-// Puts tools on a test's fake disk.
+// Puts tools on a test's fake disk, and lists the orders in which they could be searched.
 import file_details
 import io
 import system
@@ -19,4 +19,11 @@ pub fn make_link(path: Str, target: Str) {
 fn make_parent(path: Str) {
   last_slash = path.find_last('/') else return
   io.make_folders(system.any_path(path[..=last_slash]))
+}
+
+pub fn all_orders(folders: [Text]) -> List<List<Text>> {
+  if folders.is_empty() { return [[]] }
+  folders.flat_map(first => {
+    all_orders(folders.filter(other => other != first)).map(rest => [first] + rest)
+  })
 }

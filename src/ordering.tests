@@ -1,3 +1,5 @@
+import ./fixtures { all_orders }
+
 // With so few folders, generated demands often clash, and every order can be tried.
 type Part = absent | holder | rival
 type Row = [Part; 4]
@@ -20,13 +22,6 @@ fn demand_of(row: Row) -> Demand {
   }
 
   result
-}
-
-fn all_orders(folders: [Text]) -> List<List<Text>> {
-  if folders.is_empty() { return [[]] }
-  folders.flat_map(first => {
-    all_orders(folders.filter(other => other != first)).map(rest => [first] + rest)
-  })
 }
 
 // Searches as a shell does.

@@ -1,7 +1,8 @@
 import system { Disk, FakeDisk, Fs }
 import unix { FileControl, FileInfo }
-import ./fixtures { make_file, make_link, make_program }
+import ./fixtures { all_orders, make_file, make_link, make_program }
 import ./lab { CommandName }
+import ./outcome
 import ./scan
 
 with Fs, Disk, FileInfo, FileControl = FakeDisk.new()
@@ -75,4 +76,43 @@ test "a script keeps the interpreter that env finds, even if that isn't the shel
 test "an order that already gives the wanted copies is kept" {
   make_two_generations()
   expect plan_for(["/b", "/a"], [want("cc", "/b/cc")]) == :order(["/b", "/a"])
+}
+
+type Tool = absent | program | stale_script | link_to_first | looping_link
+data Generation { cc: Bool, py: Tool }
+
+fn install(path: Str, tool: Tool) {
+  match tool {
+    :absent => {}
+    :program => make_program(path)
+    :stale_script => make_file(path, "#!/gone\n")
+    :link_to_first => make_link(path, "/a/py")
+    :looping_link => make_link(path, "py")
+  }
+}
+
+test "if some order meets the want and changes nothing else, so does the proposal" (
+  generations: [Generation; 4],
+) {
+  folders: List<Text> = ["/a", "/b", "/c", "/d"]
+  for path in ["/bin/env", "/d/cc"] { make_program(path) }
+  make_file("/a/sign", "#!/bin/env py\n")
+  for at, generation in generations {
+    if generation.cc { make_program("{folders[at]}/cc") }
+    install("{folders[at]}/py", generation.py)
+  }
+
+  wants: List<Want> = [want("cc", "/d/cc")]
+  found = scan.survey(folders, scan.leads_of(wants))
+
+  // A script that fails now has nothing to keep.
+  if outcome.of(found, folders, "sign").is_broken() { return }
+
+  harmless = all_orders(folders).filter(order => {
+    found.commands["cc"].winner(order)?.path == "/d/cc"
+      and outcome.side_effects(found, folders, order, wants).is_empty()
+  })
+
+  expect propose(found, folders, wants) is :order(proposed)
+    and (harmless.is_empty() or harmless.has(proposed))
 }
