@@ -41,7 +41,8 @@
   before or in the command. Then a note says that the rest is unknown.
 - A proposed order keeps other commands' copies where the wants allow. Commands that ask the same of
   the order are kept together, the largest such group first. So no further group could be kept as
-  well, though another choice might change fewer commands.
+  well, though another choice might change fewer commands. After those, it keeps the interpreters
+  that env finds.
 - Each want appears in at most one contradiction, and the wants that appear in none can all be met.
   Dropping one want from each contradiction may reveal another.
 - Names are quoted for bash, with `\xNN` for control characters and bytes that aren't UTF-8.

@@ -129,7 +129,7 @@ fn execve(survey: Survey, start: Target) -> Exec {
 }
 
 // env searches with execvp, which isn't how a shell searches.
-fn execvp_choice(survey: Survey, folders: [Text], name: Str) -> Entry? {
+pub fn execvp_choice(survey: Survey, folders: [Text], name: Str) -> Entry? {
   proved require survey.commands.has(name)
   claim if result is some(entry) { has_header(survey.headers, entry.target) }
   claim result?.target == env_target(survey, folders, name)

@@ -2,6 +2,7 @@
 part lemmas/plan
 
 import ./lab { Want }
+import ./launch
 import ./ordering { Demand, meets }
 import ./survey { Copies, FileId, Survey }
 
@@ -78,7 +79,8 @@ pub fn propose(survey: Survey, folders: [Text], wants: [Want]) -> Plan {
   claim if result is :contradictions(groups) { can_select_rest(survey, folders, wants, groups) }
 
   demands = wants.map(want => demand_of(survey, folders, want))
-  order = ordering.arrange_preferring(folders, demands, current_winners(survey, folders)) else {
+  preferences = current_winners(survey, folders) + current_interpreters(survey, folders)
+  order = ordering.arrange_preferring(folders, demands, preferences) else {
     groups = ordering.contradictions(folders, demands)
     prove every group in groups {
       is_contradiction(survey, folders, wants, group.map(at => wants[at]))
@@ -107,6 +109,32 @@ fn current_winners(survey: Survey, folders: [Text]) -> List<Demand> {
   var ranked = counts.entry_list()
   ranked.sort_with((one, other) => one.value > other.value)
   ranked.map(entry => entry.key)
+}
+
+// Returns the demands that would leave env finding the interpreters that it finds now. Keeping the
+// shell's winners isn't enough for that, since env passes over some and stops at a loop of links.
+fn current_interpreters(survey: Survey, folders: [Text]) -> List<Demand> {
+  var sought = Set<Text>(), demands = List<Demand>()
+  for _, header in survey.headers {
+    if header is :script(line) and line.env_command() is some(:search(name)) { sought.add(name) }
+  }
+
+  for name in survey.commands.keys().filter(name => sought.has(name)).sorted() {
+    file = launch.execvp_choice(survey, folders, name)?.executable() else continue
+    var demand = Demand { holders: [], rivals: [] }
+    for folder in folders {
+      stop = launch.execvp_choice(survey, [folder], name) else continue
+      if stop.executable() == file {
+        demand.holders.push(folder)
+      } else {
+        demand.rivals.push(folder)
+      }
+    }
+
+    demands.push(demand)
+  }
+
+  demands
 }
 
 // The demand asks of an order just what the want does.
