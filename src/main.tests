@@ -1,4 +1,5 @@
 // These tests run the real main on a simulated machine.
+import file_details
 import server/scenarios { CommandResult, run_command, start_command }
 import ./fixtures { make_file, make_link, make_program }
 
@@ -345,6 +346,18 @@ test "relative and missing folders get a warning" with scenarios {
 
         """,
     }
+  })
+}
+
+test "a link into a folder that can't be entered gets a warning" with scenarios {
+  with_lab("bench a /gen1:/links\nbench b /links:/gen1", () => {
+    make_program("/vendor/cc")
+    make_link("/links/cc", "/vendor/cc")
+    file_details.chmod("/vendor", 0o600)
+
+    warning = "whichtool: warning: /links/cc -> /vendor/cc is in a folder that can't be entered\n"
+    expect run_command("diff lab") == CommandResult { stdout: "no differences\n", stderr: warning }
+    expect run_command("hidden lab").stderr == warning
   })
 }
 
