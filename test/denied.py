@@ -4,7 +4,10 @@
 What couldn't be seen must never be passed off as not being there.
 """
 import ctypes
+import glob
+import itertools
 import os
+import re
 import shutil
 import subprocess
 import sys
@@ -19,6 +22,12 @@ def run(arguments, **options):
     return subprocess.run(arguments, text=True, capture_output=True, **options)
 
 
+def write_script(path, line):
+    with open(path, "w") as file:
+        file.write(f"#!{line}\n")
+    os.chmod(path, 0o755)
+
+
 def make_tools():
     for folder in "open other blind shut shut/inner names_only links scripts".split():
         os.mkdir(folder)
@@ -30,9 +39,7 @@ def make_tools():
     os.symlink(f"{TOP}/shut/cc", "links/cc")
     lines = {"sign": f"{TOP}/env py", "stale": f"{TOP}/shut/py", "private": f"{TOP}/env cc"}
     for name, line in lines.items():
-        with open(f"scripts/{name}", "w") as file:
-            file.write(f"#!{line}\n")
-        os.chmod(f"scripts/{name}", 0o755)
+        write_script(f"scripts/{name}", line)
 
     # Only others may execute this one, which is no use to its owner.
     os.chmod("scripts/cc", 0o655)
@@ -149,6 +156,43 @@ def check_files_that_cannot_be_read():
         """, warnings)
 
 
+def check_that_nothing_is_lost_in_silence():
+    """Takes each right away from each part of a lab. A report that changes has to say why."""
+    for folder in "bin1 bin2 scripts store1 store2 store3 system".split():
+        os.makedirs(f"whole/{folder}")
+    for path in ["bin2/cc", "bin2/py", "store1/cc", "store2/py", "store3/tcl"]:
+        shutil.copy(TRUE, f"whole/{path}")
+    shutil.copy(ENV, "whole/system/env")
+    os.symlink("../store1/cc", "whole/bin1/cc")
+    os.symlink("../store2/py", "whole/bin1/py")
+    top = f"{TOP}/whole"
+    lines = {"sign": f"{top}/system/env py", "flash": f"{top}/system/env {top}/store3/tcl"}
+    for name, line in lines.items():
+        write_script(f"whole/scripts/{name}", line)
+
+    lab = f"""
+        bench a '{top}/scripts:{top}/bin1:{top}/bin2'
+        bench b '{top}/scripts:{top}/bin2:{top}/bin1'
+        want cc '{top}/bin2/cc'
+        """
+    for command, *names in [["which"], ["which", "sign"], ["hidden"], ["diff"], ["order"]]:
+        arguments = [os.environ["PROGRAM"], command, "-", *names]
+        whole = run(arguments, input=lab)
+        assert whole.returncode in (0, 1) and not whole.stderr, whole
+
+        for path, mode in itertools.chain(
+            itertools.product(glob.glob("whole/*"), [0, 0o111, 0o444]),
+            itertools.product(glob.glob("whole/*/*"), [0o111]),
+        ):
+            os.chmod(path, mode)
+            part = run(arguments, input=lab)
+            os.chmod(path, 0o755)
+            said = part.stdout + part.stderr
+            says_why = re.search("can't be (entered|listed|read)|isn't fully known", said)
+            assert part.returncode in (0, 1), part
+            assert part.stdout == whole.stdout or says_why, (path, oct(mode), command, names)
+
+
 def main():
     # Root ignores permissions, so it gives that power up for the programs that this script starts.
     if os.geteuid() == 0:
@@ -170,6 +214,7 @@ def main():
         check_files_behind_such_a_folder()
         check_a_folder_that_cannot_be_listed()
         check_files_that_cannot_be_read()
+        check_that_nothing_is_lost_in_silence()
     finally:
         for path in modes:
             os.chmod(path, 0o755)
