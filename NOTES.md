@@ -29,6 +29,8 @@
 - A folder that's repeated in a search list counts once, and a proposed order has it once.
 - A folder that's missing or can't be entered gets a warning, holds nothing, and stays in a proposed
   order. Warnings go to standard error, and don't change the exit code.
+- A link, an interpreter or a wanted path that leads into a folder that can't be entered gets a
+  warning too, and never wins.
 - A folder that can be entered but not listed gets a warning, and is searched for every command
   that's known from another folder, a want, a script or the command line.
 - `diff` and `order` warn of each winner whose interpreters aren't all known, because a file can't

@@ -50,6 +50,7 @@ fn take_survey(benches: [Bench], asked: [Lead]) -> Survey {
 
   result = scan.survey(benches.flat_map(bench => bench.folders), asked)
   warn(report.folder_warnings(result))
+  warn(report.file_warnings(result))
   result
 }
 

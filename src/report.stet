@@ -114,6 +114,15 @@ pub fn folder_warnings(survey: Survey) -> List<Text> {
   warnings
 }
 
+// Returns a line for each copy, interpreter or wanted file that this user can't get to see.
+pub fn file_warnings(survey: Survey) -> List<Text> {
+  var entries = survey.commands.values().flat_map(copies => copies.by_folder.values())
+  entries.extend(survey.paths.values())
+
+  unseen = entries.filter(entry => entry.target is :denied)
+  Set.of(unseen.map(entry => "{route(entry)} is in a folder that can't be entered")).keys().sorted()
+}
+
 // Returns a line for each command that may differ between two search lists without that being seen.
 pub fn comparison_warnings(survey: Survey, benches: [Bench]) -> List<Text> {
   claim terminates

@@ -37,9 +37,10 @@ def make_tools():
 
     os.remove("links/cc")
     os.symlink(f"{TOP}/shut/cc", "links/cc")
-    lines = {"sign": f"{TOP}/env py", "stale": f"{TOP}/shut/py", "private": f"{TOP}/env cc"}
-    for name, line in lines.items():
-        write_script(f"scripts/{name}", line)
+    write_script("scripts/sign", f"{TOP}/env py")
+    write_script("scripts/private", f"{TOP}/env cc")
+    os.mkdir("old")
+    write_script("old/stale", f"{TOP}/shut/py")
 
     # Only others may execute this one, which is no use to its owner.
     os.chmod("scripts/cc", 0o655)
@@ -74,24 +75,28 @@ def check_folders_that_cannot_be_entered():
 
 
 def check_files_behind_such_a_folder():
-    assert not bash_starts("cc", "links", "scripts") and not bash_starts("stale", "scripts")
-    expect("which cc stale", "bench a /links:/scripts", 1, """
+    assert not bash_starts("cc", "links", "scripts") and not bash_starts("stale", "old")
+    link, interpreter, wanted = [
+        f"{path} is in a folder that can't be entered"
+        for path in ["/links/cc -> /shut/cc", "/shut/py", "/shut/cc"]
+    ]
+    expect("which cc stale", "bench a /links:/scripts:/old", 1, """
         bench a
           cc
             skipped  /links/cc -> /shut/cc (in a folder that can't be entered)
             skipped  /scripts/cc (no execute permission)
             not found
           stale
-            wins     /scripts/stale
+            wins     /old/stale
               via    /shut/py
               fails  /shut/py: in a folder that can't be entered
-        """)
+        """, [link, interpreter])
     expect("order", "bench a /open\nwant cc /shut/cc", 1, """
         bench a
           this want can't be met
             line 2: want cc /shut/cc
               /shut/cc (in a folder that can't be entered)
-        """)
+        """, [wanted])
 
 
 def check_a_folder_that_cannot_be_listed():
