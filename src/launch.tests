@@ -69,6 +69,25 @@ test "a script that env leads back to never starts" {
   expect launch_of("/bin/env").1 == :endless
 }
 
+test "env is followed through a link of another name" {
+  make_program("/a/python")
+  make_link("/genv", "bin/env")
+  expect launch_of("/genv python", ["/a"]) == (["/genv", "/a/python"], :starts)
+}
+
+test "env is followed where coreutils is one program, and env a script for it" {
+  for path in ["/a/python", "/single/coreutils"] { make_program(path) }
+  make_file("/single/env", "#!/single/coreutils --coreutils-prog-shebang=env\n")
+  expect launch_of("/single/env python", ["/a"])
+    == (["/single/env", "/single/coreutils", "/a/python"], :starts)
+}
+
+test "what any other script named env starts is unknown" {
+  make_program("/bin/sh")
+  make_file("/wrap/env", "#!/bin/sh\n")
+  expect launch_of("/wrap/env python").1.is_unknown()
+}
+
 test "env finds an interpreter in a folder that can't be listed" {
   make_program("/blind/python")
   file_details.chmod("/blind", 0o100)
