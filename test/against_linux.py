@@ -213,6 +213,43 @@ def check_order(folders, wants):
         assert all(map(is_possible, itertools.combinations(blamed, len(blamed) - 1))), report
 
 
+def check_ways_to_env(top):
+    """However env is installed, a script that it gives two interpreters isn't called the same."""
+    for folder in "scripts one two copied linked wrapped".split():
+        os.makedirs(f"{top}/{folder}")
+    for folder in ["one", "two"]:
+        write_tool(f"{top}/{folder}/py", f"#!{SH}")
+    shutil.copy(ENV, f"{top}/copied/env")
+    with open(f"{top}/wrapped/env", "w") as file:
+        file.write(f'#!{SH}\nexec {ENV} "$@"\n')
+    os.chmod(f"{top}/wrapped/env", 0o755)
+
+    benches = {name: [f"{top}/scripts", f"{top}/{name}"] for name in ["one", "two"]}
+    lab = "".join(map(bench_line, benches.values(), benches))
+    for file, names in itertools.product(
+        [ENV, f"{top}/copied/env", f"{top}/wrapped/env"],
+        [[], ["env"], ["genv"], ["genv", "env"], ["env", "genv"]],
+    ):
+        path = file
+        for name in names:
+            os.symlink(path, f"{top}/linked/{name}")
+            path = f"{top}/linked/{name}"
+        write_tool(f"{top}/scripts/sign", f"#!{path} py")
+
+        for name, folders in benches.items():
+            printed = subprocess.check_output(
+                [f"{top}/scripts/sign"], env={"PATH": ":".join(folders)}, text=True)
+            assert printed.startswith(f"{top}/{name}/py\n"), printed
+
+        result = subprocess.run([PROGRAM, "diff", "-"], input=lab, text=True, capture_output=True)
+        if "wrapped" in file:
+            assert "what sign loads isn't fully known" in result.stderr, (file, names, result)
+        else:
+            assert "sign" in sections(result.stdout, ""), (file, names, result)
+        for name in names:
+            os.remove(f"{top}/linked/{name}")
+
+
 def main():
     for seed in range(int(sys.argv[1]) if len(sys.argv) > 1 else 150):
         print("seed", seed)
@@ -229,6 +266,8 @@ def main():
 
         odd = folders + [make_odd_folder(rng, os.path.abspath(f"lab{seed}"))]
         check_diff({"a": folders, "b": odd[::-1], "c": rng.sample(odd, 6)})
+
+    check_ways_to_env(os.path.abspath("envs"))
 
     # Linux gives up on scripts that are nested too deeply.
     os.mkdir("nested")
