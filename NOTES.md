@@ -34,13 +34,14 @@
 - A folder that can be entered but not listed gets a warning, and is searched for every command
   that's known from another folder, a want, a script or the command line.
 - `diff` and `order` warn of each winner whose interpreters aren't all known, because a file can't
-  be read or env's arguments aren't followed. It may differ in a way that they don't show.
+  be read or env isn't followed. It may differ in a way that they don't show.
 - Any other failure to examine a file, such as a disk's error, ends the run with no report.
 - A command's name has to match a folder's listing exactly, even on a disk that ignores case.
 - `#!/usr/bin/env NAME` is searched for on the bench's own list, as env does it: a copy whose
   interpreter is missing is passed over, and a loop of links ends the search, even if it's the
   folder that loops. `env -S` is followed unless an option, a quote, a variable or `PATH=` comes
-  before or in the command. Then a note says that the rest is unknown.
+  before or in the command. Then a note says that the rest is unknown, as it does if env is a script
+  other than the one that a single-program coreutils installs.
 - A proposed order keeps other commands' copies where the wants allow. Commands that ask the same of
   the order are kept together, the largest such group first. So no further group could be kept as
   well, though another choice might change fewer commands. After those, it keeps the interpreters

@@ -115,7 +115,7 @@ The proofs start at the survey, and stop before the wording. These are **only te
   script runs after its first line.
 - An ELF file is taken to start. Its processor, loader and libraries aren't checked, and nor are
   `binfmt_misc` rules.
-- env is known by its name on the #! line, and has to be an ELF file. It isn't followed under
-  another name, or when it's started by env itself.
+- env is known by its name on the #! line, or at the end of that path's links. It isn't followed if
+  it's a copy or a hard link of another name, or when it's started by env itself.
 - With 60 folders and 10,000 commands scattered among them, `order` takes about a second for each
   bench, and the others far less. With 200 folders and 50,000 commands, it takes minutes.

@@ -5,7 +5,7 @@ import file_details
 import io
 import system
 import unix { FileInfo }
-import ./header { Header }
+import ./header { Header, Shebang }
 import ./survey { Entry, FileId, FolderState, Target }
 
 const max_links = 40  // Linux follows no more than this for one path.
@@ -40,7 +40,13 @@ pub fn read_header(path: Str) -> Header {
   file = open_if_allowed(path) else return :unreadable
   var start = List.filled(header.size, u8(0))
   count = file.read_at(0, edit start)
-  header.parse(start[..count])
+  found = header.parse(start[..count])
+  :script(line) = found else return found
+
+  // Only the file's own name counts, since a link named env may lead to a program such as busybox,
+  // which goes by the name that it's started by.
+  links_to_env = links_from(line.interpreter).last() is some(last) and header.is_named_env(last)
+  :script(Shebang { ..line, links_to_env })
 }
 
 pub fn join(folder: Str, name: Str) -> Text {
@@ -80,7 +86,7 @@ fn may_execute(path: Str) -> Bool {
   }
 }
 
-// This is only for people to read, and decides nothing. A loop is shown once.
+// Returns where a path leads, a link at a time. A loop is shown once.
 fn links_from(path: Str) -> List<Text> {
   var links = List<Text>(), current = Text(path)
   while links.size < max_links {

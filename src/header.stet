@@ -8,7 +8,7 @@ const blank_to_env = ascii_set(" \t\r\u{b}\u{c}")
 const special_to_env = ascii_set(`'"\$#`)
 
 // Linux passes all that follows the interpreter as one argument, even if it has spaces.
-pub data Shebang { interpreter: Text, argument: Text? = none }
+pub data Shebang { interpreter: Text, argument: Text? = none, links_to_env: Bool = false }
 
 pub type Header =
   | program
@@ -47,9 +47,14 @@ pub fn parse(start: [u8]) -> Header {
   })
 }
 
+pub fn is_named_env(path: Str) -> Bool { path == "env" or path.ends_with("/env") }
+
+// Where coreutils is built as one program, env is a script that has this line.
+pub fn Shebang.acts_as_env(self) -> Bool { @argument == "--coreutils-prog-shebang=env" }
+
 // Returns none if the interpreter isn't env.
 pub fn Shebang.env_command(self) -> EnvCommand? {
-  if @interpreter != "env" and not @interpreter.ends_with("/env") { return none }
+  if not is_named_env(@interpreter) and not @links_to_env { return none }
   argument = @argument else return :script_itself
   if (argument.strip_prefix("-S") else argument.strip_prefix("--split-string=")) is some(line) {
     return split_command(line)

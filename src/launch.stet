@@ -15,6 +15,7 @@ pub type Ending =
   | no_format   // Linux refuses the last file, and a shell may read the script instead
   | unreadable  // the last file may or may not be a script
   | unclear_env
+  | wrapped_env  // env is a script, which may start anything
 
 // `interpreters` is in the order that they're loaded, and includes env itself.
 pub data Launch { interpreters: List<Entry> = [], ending: Ending }
@@ -22,14 +23,14 @@ pub data Launch { interpreters: List<Entry> = [], ending: Ending }
 pub fn Ending.is_failure(self) -> Bool {
   match self {
     :blocked | :not_found(_) | :too_deep | :endless => true
-    :starts | :no_format | :unreadable | :unclear_env => false
+    :starts | :no_format | :unreadable | :unclear_env | :wrapped_env => false
   }
 }
 
 // Whether more may be loaded than could be worked out.
 pub fn Ending.is_unknown(self) -> Bool {
   match self {
-    :unreadable | :unclear_env => true
+    :unreadable | :unclear_env | :wrapped_env => true
     :starts | :blocked | :not_found(_) | :too_deep | :endless | :no_format => false
   }
 }
@@ -90,7 +91,7 @@ pub fn follow(survey: Survey, folders: [Text], start: Entry) -> Launch {
   }
 }
 
-// The kernel's part of a launch. `last_line` is the #! line that names the last interpreter.
+// The kernel's part of a launch. `last_line` is the #! line that the last interpreter obeys.
 data Exec { interpreters: List<Entry> = [], last_line: Shebang? = none, ending: Ending }
 
 fn execve(survey: Survey, start: Target) -> Exec {
@@ -107,7 +108,7 @@ fn execve(survey: Survey, start: Target) -> Exec {
 
   claim if result.last_line is some(line) { has_line(survey, line) }
 
-  var interpreters = List<Entry>(), last_line: Shebang? = none
+  var interpreters = List<Entry>(), last_line: Shebang? = none, is_env_wrapped = false
   loop {
     invariant has_header(survey.headers, interpreters.last()?.target else start)
     decreases max_nested_scripts + 1 - interpreters.size
@@ -117,11 +118,14 @@ fn execve(survey: Survey, start: Target) -> Exec {
     if interpreters.size > max_nested_scripts { return Exec { interpreters, ending: :too_deep } }
 
     match survey.headers[id] {
+      :program if is_env_wrapped => return Exec { interpreters, ending: :wrapped_env }
       :program => return Exec { interpreters, last_line, ending: :starts }
       :no_format => return Exec { interpreters, ending: :no_format }
       :unreadable => return Exec { interpreters, ending: :unreadable }
       :script(shebang) => {
         interpreters.push(survey.paths[shebang.interpreter])
+        if shebang.acts_as_env() { continue }
+        if last_line?.env_command() is not none { is_env_wrapped = true }
         last_line = shebang
       }
     }

@@ -113,6 +113,7 @@ test "a launch that fails is a finding, and one that's unknown is only a note" w
     ("/bin/env -S A=1", 1, "fails  env starts the same script over and over"),
     ("/gen1", 1, "fails  /gen1: not a regular file"),
     ("/loop", 1, "fails  /loop: a loop of links, or too long a name"),
+    ("/wrap/env cc", 0, "note   what env starts is unknown, since it's a script itself"),
     (
       "/bin/env -i",
       0,
@@ -123,6 +124,7 @@ test "a launch that fails is a finding, and one that's unknown is only a note" w
   with_lab("bench a /scripts", () => {
     make_program("/bin/env")
     make_link("/loop", "loop")
+    make_file("/wrap/env", "#!/gen1/cc\n")
     make_file("/scripts/x", "#!{line}\n")
     result = run_command("which lab")
     expect result.exit_code == exit_code and result.stdout.ends_with("\n      {remark}\n")

@@ -200,6 +200,7 @@ fn Report.add_winner(edit self, label: Str, survey: Survey, name: Str, folders: 
     :no_format => "{path} is neither ELF nor a #! script, so a shell reads the command itself"
     :unreadable => "{path} can't be read, so any interpreter that it has is unknown"
     :unclear_env => "what env starts is unknown, since it's given options, quotes or variables"
+    :wrapped_env => "what env starts is unknown, since it's a script itself"
   }
 
   @add_row(if started.ending.is_failure() { "  fails" } else { "  note" }, remark)
