@@ -131,6 +131,18 @@ test "a launch that fails is a finding, and one that's unknown is only a note" w
   })
 }
 
+test "a program for another system can't start" with scenarios {
+  with_lab("bench a /win", () => {
+    make_file("/win/flash", "MZ\0\0")
+    expect_output("which lab", 1, """
+      bench a
+        flash
+          wins     /win/flash
+            fails  /win/flash is binary, but not a program that Linux knows how to start
+      """)
+  })
+}
+
 test "which leaves out the commands that only other benches have" with scenarios {
   with_lab("bench a /gen2\nbench b /gen1", () => expect_output("which lab", 0, """
     bench a
