@@ -250,6 +250,35 @@ def check_ways_to_env(top):
             os.remove(f"{top}/linked/{name}")
 
 
+def check_formats(top):
+    """A file is said to fail exactly when it does, as a command, for env and on a #! line."""
+    files = {
+        "empty": b"",
+        "text": b"exit 0\n",
+        "archive": b"exit 0\n\0\1\2",
+        "windows": b"MZ\x90\0\3\0(",
+        "macos": b"\xcf\xfa\xed\xfe\7\0\0\1(",
+    }
+    os.makedirs(f"{top}/spare")
+    for name, contents in files.items():
+        with open(f"{top}/{name}", "wb") as file:
+            file.write(contents)
+        os.chmod(f"{top}/{name}", 0o755)
+        write_tool(f"{top}/spare/{name}", f"#!{SH}")
+        write_tool(f"{top}/by_env", f"#!{ENV} {name}")
+        write_tool(f"{top}/by_path", f"#!{top}/{name}")
+
+        folders = [top, f"{top}/spare"]
+        for command in [name, "by_env", "by_path"]:
+            report = inspect(bench_line(folders), "which", command)
+            real = subprocess.run(
+                [BASH, "--norc", "-c", command], env={"PATH": ":".join(folders)},
+                stdin=subprocess.DEVNULL, capture_output=True)
+            assert ("  fails  " in report) == (real.returncode != 0), (report, real)
+            is_passed_over = f"via    {top}/spare/" in report
+            assert is_passed_over == (b"/spare/" in real.stdout), (report, real)
+
+
 def main():
     for seed in range(int(sys.argv[1]) if len(sys.argv) > 1 else 150):
         print("seed", seed)
@@ -268,6 +297,7 @@ def main():
         check_diff({"a": folders, "b": odd[::-1], "c": rng.sample(odd, 6)})
 
     check_ways_to_env(os.path.abspath("envs"))
+    check_formats(os.path.abspath("formats"))
 
     # Linux gives up on scripts that are nested too deeply.
     os.mkdir("nested")
