@@ -1,7 +1,8 @@
 // What Linux makes of the first bytes of an executable file.
 import system
 
-pub const size = 256  // The kernel reads no more than this to find an interpreter.
+pub const size = 256          // The kernel reads no more than this to find an interpreter.
+const shell_sample_size = 80  // bash looks for a NUL in at least this much of the first line.
 
 const blank = ascii_set(" \t")
 const blank_to_env = ascii_set(" \t\r\u{b}\u{c}")
@@ -13,7 +14,8 @@ pub data Shebang { interpreter: Text, argument: Text? = none, links_to_env: Bool
 pub type Header =
   | program
   | script(Shebang)
-  | no_format   // it's neither ELF nor a script with a usable #! line
+  | no_format   // it's neither ELF nor a script with a usable #! line, but a shell would read it
+  | binary      // Linux refuses it, and so does a shell
   | unreadable  // it may be executed, but not read
 
 // What `#!/usr/bin/env ...` goes on to start.
@@ -26,7 +28,10 @@ pub type EnvCommand =
 // `start` is a file's first `size` bytes, or all of a shorter file.
 pub fn parse(start: [u8]) -> Header {
   if start.starts_with("\u{7f}ELF") { return :program }
-  if not start.starts_with("#!") { return :no_format }
+  if not start.starts_with("#!") {
+    (first_line, _) = start.first_items(shell_sample_size).cut('\n')
+    return if first_line.has(0) { :binary } else { :no_format }
+  }
 
   // The kernel's buffer is padded with NULs, and a NUL ends the line.
   var buffer = copy start.first_items(size)

@@ -6,6 +6,8 @@ test parse {
   "\u{7f}ELF\u{2}"       => :program
   ""                     => :no_format
   "echo hi\n"            => :no_format
+  "echo hi\n\0"          => :no_format
+  "MZ\0\n"               => :binary
   " #!/bin/sh\n"         => :no_format
   "#! \t\n/bin/sh"       => :no_format
   "#!/bin/sh\necho hi"   => script("/bin/sh")

@@ -13,6 +13,7 @@ pub type Ending =
   | too_deep
   | endless     // env leads back to a script that's already starting
   | no_format   // Linux refuses the last file, and a shell may read the script instead
+  | binary      // Linux refuses the last file, and no shell can read it either
   | unreadable  // the last file may or may not be a script
   | unclear_env
   | wrapped_env  // env is a script, which may start anything
@@ -22,7 +23,7 @@ pub data Launch { interpreters: List<Entry> = [], ending: Ending }
 
 pub fn Ending.is_failure(self) -> Bool {
   match self {
-    :blocked | :not_found(_) | :too_deep | :endless => true
+    :blocked | :not_found(_) | :too_deep | :endless | :binary => true
     :starts | :no_format | :unreadable | :unclear_env | :wrapped_env => false
   }
 }
@@ -31,7 +32,7 @@ pub fn Ending.is_failure(self) -> Bool {
 pub fn Ending.is_unknown(self) -> Bool {
   match self {
     :unreadable | :unclear_env | :wrapped_env => true
-    :starts | :blocked | :not_found(_) | :too_deep | :endless | :no_format => false
+    :starts | :blocked | :not_found(_) | :too_deep | :endless | :no_format | :binary => false
   }
 }
 
@@ -120,7 +121,9 @@ fn execve(survey: Survey, start: Target) -> Exec {
     match survey.headers[id] {
       :program if is_env_wrapped => return Exec { interpreters, ending: :wrapped_env }
       :program => return Exec { interpreters, last_line, ending: :starts }
-      :no_format => return Exec { interpreters, ending: :no_format }
+      // If it's a script's interpreter that's refused, a shell reads that script.
+      :binary if interpreters.is_empty() => return Exec { ending: :binary }
+      :binary | :no_format => return Exec { interpreters, ending: :no_format }
       :unreadable => return Exec { interpreters, ending: :unreadable }
       :script(shebang) => {
         interpreters.push(survey.paths[shebang.interpreter])

@@ -198,6 +198,7 @@ fn Report.add_winner(edit self, label: Str, survey: Survey, name: Str, folders: 
     :too_deep => "scripts are nested more deeply than Linux allows"
     :endless => "env starts the same script over and over"
     :no_format => "{path} is neither ELF nor a #! script, so a shell reads the command itself"
+    :binary => "{path} is binary, but not a program that Linux knows how to start"
     :unreadable => "{path} can't be read, so any interpreter that it has is unknown"
     :unclear_env => "what env starts is unknown, since it's given options, quotes or variables"
     :wrapped_env => "what env starts is unknown, since it's a script itself"
