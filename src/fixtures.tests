@@ -9,7 +9,29 @@ pub fn make_file(path: Str, contents: [u8], mode: Int = 0o755) {
   file_details.chmod(system.any_path(path), mode)
 }
 
-pub fn make_program(path: Str, mode: Int = 0o755) { make_file(path, "\u{7f}ELF", mode) }
+pub fn make_program(path: Str, mode: Int = 0o755) { make_file(path, elf_file(none), mode) }
+
+// A 64-bit program with one segment, which names its loader if it has one.
+pub fn elf_file(loader: Str?) -> List<u8> {
+  name = concat([loader else "", "\0"])
+  var file = concat(["\u{7f}ELF", [2, 1, 1]])
+  file.grow_to(16, 0)
+  file.put_le16(2)  // It's an executable.
+  file.grow_to(32, 0)
+  file.put_le64(64)  // where the table of segments is
+  file.grow_to(54, 0)
+  file.put_le16(56)  // the size of a row
+  file.put_le16(1)   // the number of rows
+  file.grow_to(64, 0)
+
+  file.put_le32(if loader is none { 1 } else { 3 })
+  file.grow_to(72, 0)
+  file.put_le64(120)  // where the segment is
+  file.grow_to(96, 0)
+  file.put_le64(u64(name.size))
+  file.grow_to(120, 0)
+  file + name
+}
 
 pub fn make_link(path: Str, target: Str) {
   make_parent(path)

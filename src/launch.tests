@@ -1,7 +1,7 @@
 import file_details
 import system { Disk, FakeDisk, Fs }
 import unix { FileControl, FileInfo }
-import ./fixtures { make_file, make_link, make_program }
+import ./fixtures { elf_file, make_file, make_link, make_program }
 import ./scan
 
 with Fs, Disk, FileInfo, FileControl = FakeDisk.new()
@@ -59,6 +59,15 @@ test "env passes over a copy whose interpreter is missing, but not a loop of lin
     == (["/bin/env", "/good/python"], :starts)
   expect launch_of("/bin/env python", ["/loop", "/good"])
     == (["/bin/env", "/loop/python"], :blocked)
+}
+
+test "a program whose loader is missing can't start, and env passes over it" {
+  make_program("/lib/ld64.so")
+  make_file("/old/python", elf_file("/lib/ld32.so"))
+  make_file("/new/python", elf_file("/lib/ld64.so"))
+
+  expect launch_of("/old/python") == (["/old/python", "/lib/ld32.so"], :blocked)
+  expect launch_of("/bin/env python", ["/old", "/new"]) == (["/bin/env", "/new/python"], :starts)
 }
 
 test "a script that env leads back to never starts" {
