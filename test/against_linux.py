@@ -252,7 +252,22 @@ def check_ways_to_env(top):
 
 def check_formats(top):
     """A file is said to fail exactly when it does, as a command, for env and on a #! line."""
+    with open(shutil.which("true"), "rb") as file:
+        program = file.read()
+
+    def with_loader(path):
+        loader = re.search(rb"/[\w/-]*/ld-[^\0]+", program)[0]
+        return program.replace(loader, path.ljust(len(loader), b"\0"))
+
+    os.symlink("looping.so", "looping.so")
+    write_tool("plain.so", "", 0o644)
     files = {
+        "program": program,
+        "missing_loader": with_loader(b"gone.so"),
+        "plain_loader": with_loader(b"plain.so"),
+        "looping_loader": with_loader(b"looping.so"),
+        "object": program[:16] + b"\1\0" + program[18:],
+        **{f"cut_at_{size}": program[:size] for size in [4, 30, 64, 100]},
         "empty": b"",
         "text": b"exit 0\n",
         "archive": b"exit 0\n\0\1\2",
