@@ -38,10 +38,13 @@
 - Any other failure to examine a file, such as a disk's error, ends the run with no report.
 - A command's name has to match a folder's listing exactly, even on a disk that ignores case.
 - `#!/usr/bin/env NAME` is searched for on the bench's own list, as env does it: a copy whose
-  interpreter is missing is passed over, and a loop of links ends the search, even if it's the
-  folder that loops. `env -S` is followed unless an option, a quote, a variable or `PATH=` comes
-  before or in the command. Then a note says that the rest is unknown, as it does if env is a script
-  other than the one that a single-program coreutils installs.
+  interpreter or loader is missing is passed over, and a loop of links ends the search, even if it's
+  the folder that loops.
+- `env -S` is followed unless an option, a quote, a variable or `PATH=` comes before or in the
+  command. Then a note says that the rest is unknown, as it does if env is a script other than the
+  one that a single-program coreutils installs.
+- A winner is said to fail if it's an ELF program whose loader can't be executed, or a binary file
+  that's no ELF program at all. A loader only gets a `via` row when it's at fault.
 - A proposed order keeps other commands' copies where the wants allow. Commands that ask the same of
   the order are kept together, the largest such group first. So no further group could be kept as
   well, though another choice might change fewer commands. After those, it keeps the interpreters

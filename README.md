@@ -113,8 +113,8 @@ The proofs start at the survey, and stop before the wording. These are **only te
 ## Limits
 - It doesn't know a shell's aliases, functions, builtins or remembered paths, or what a wrapper
   script runs after its first line.
-- An ELF file is taken to start. Its processor, loader and libraries aren't checked, and nor are
-  `binfmt_misc` rules.
+- An ELF program is taken to start if its headers are whole and its loader may be executed. Its
+  processor and libraries aren't checked, and nor are `binfmt_misc` rules.
 - env is known by its name on the #! line, or at the end of that path's links. It isn't followed if
   it's a copy or a hard link of another name, or when it's started by env itself.
 - With 60 folders and 10,000 commands scattered among them, `order` takes about a second for each

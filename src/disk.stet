@@ -5,6 +5,7 @@ import file_details
 import io
 import system
 import unix { FileInfo }
+import ./elf
 import ./header { Header, Shebang }
 import ./survey { Entry, FileId, FolderState, Target }
 
@@ -40,6 +41,8 @@ pub fn read_header(path: Str) -> Header {
   file = open_if_allowed(path) else return :unreadable
   var start = List.filled(header.size, u8(0))
   count = file.read_at(0, edit start)
+  if start.starts_with(elf.magic) { return elf.read_header(file, start[..count]) }
+
   found = header.parse(start[..count])
   :script(line) = found else return found
 

@@ -12,7 +12,7 @@ const special_to_env = ascii_set(`'"\$#`)
 pub data Shebang { interpreter: Text, argument: Text? = none, links_to_env: Bool = false }
 
 pub type Header =
-  | program
+  | program(loader: Text?)
   | script(Shebang)
   | no_format   // it's neither ELF nor a script with a usable #! line, but a shell would read it
   | binary      // Linux refuses it, and so does a shell
@@ -25,9 +25,8 @@ pub type EnvCommand =
   | script_itself  // no command is named, so env takes the script's own path for one
   | unclear        // it has options, quotes or variables that could change what's found
 
-// `start` is a file's first `size` bytes, or all of a shorter file.
+// `start` is the first `size` bytes of a file that isn't ELF, or all of a shorter one.
 pub fn parse(start: [u8]) -> Header {
-  if start.starts_with("\u{7f}ELF") { return :program }
   if not start.starts_with("#!") {
     (first_line, _) = start.first_items(shell_sample_size).cut('\n')
     return if first_line.has(0) { :binary } else { :no_format }

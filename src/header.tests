@@ -3,7 +3,6 @@ fn script(interpreter: Str, argument: Str? = none) -> Header {
 }
 
 test parse {
-  "\u{7f}ELF\u{2}"       => :program
   ""                     => :no_format
   "echo hi\n"            => :no_format
   "echo hi\n\0"          => :no_format

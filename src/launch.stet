@@ -18,7 +18,8 @@ pub type Ending =
   | unclear_env
   | wrapped_env  // env is a script, which may start anything
 
-// `interpreters` is in the order that they're loaded, and includes env itself.
+// `interpreters` is in the order that they're loaded, and includes env itself. A program's loader
+// is only there if it can't be executed.
 pub data Launch { interpreters: List<Entry> = [], ending: Ending }
 
 pub fn Ending.is_failure(self) -> Bool {
@@ -119,8 +120,12 @@ fn execve(survey: Survey, start: Target) -> Exec {
     if interpreters.size > max_nested_scripts { return Exec { interpreters, ending: :too_deep } }
 
     match survey.headers[id] {
-      :program if is_env_wrapped => return Exec { interpreters, ending: :wrapped_env }
-      :program => return Exec { interpreters, last_line, ending: :starts }
+      :program(some(loader)) if survey.paths[loader].executable() is none => {
+        interpreters.push(survey.paths[loader])
+        return Exec { interpreters, ending: :blocked }
+      }
+      :program(_) if is_env_wrapped => return Exec { interpreters, ending: :wrapped_env }
+      :program(_) => return Exec { interpreters, last_line, ending: :starts }
       // If it's a script's interpreter that's refused, a shell reads that script.
       :binary if interpreters.is_empty() => return Exec { ending: :binary }
       :binary | :no_format => return Exec { interpreters, ending: :no_format }

@@ -95,6 +95,7 @@ fn add_headers(edit headers: Map<FileId, Header>, entries: [Entry]) -> List<Lead
 }
 
 fn named_by(header: Header) -> List<Lead> {
+  if header is :program(some(loader)) { return [:path(loader)] }
   :script(shebang) = header else return []
   match shebang.env_command() {
     some(:search(name)) => [:path(shebang.interpreter), :command(name)]

@@ -126,5 +126,5 @@ test "a disk's error at a link isn't taken for a file that can't be read" {
   make_program("/real/cc")
   make_link("/a/cc", "../real/cc")
   FileInfo.stat.answer_next(:failed(:other))
-  expect disk.read_header("/a/cc") == :program
+  expect disk.read_header("/a/cc") == :program(none)
 }

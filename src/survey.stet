@@ -63,6 +63,10 @@ pub spec fn has_interpreters(
       some(:path(path)) => paths.has(path)
       some(:script_itself | :unclear) | none => true
     }
+  } else if header is :program(some(loader)) {
+    paths.has(loader)
+  } else {
+    true
   }
 }
 

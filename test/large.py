@@ -3,6 +3,7 @@
 import os
 import random
 import re
+import shutil
 import subprocess
 import time
 
@@ -11,12 +12,16 @@ folders = [os.path.abspath(f"gen{number}") for number in range(60)]
 for folder in folders:
     os.mkdir(folder)
 
+# Only a program's headers are read.
+with open(shutil.which("true"), "rb") as file:
+    program = file.read(2048)
+
 # The copies are scattered, so that few commands ask the same thing of an order.
 holders = {f"tool{number}": rng.sample(folders, rng.randint(1, 6)) for number in range(10_000)}
 for name, places in holders.items():
     for folder in places:
         file = os.open(f"{folder}/{name}", os.O_WRONLY | os.O_CREAT, 0o755)
-        os.write(file, b"\x7fELF")
+        os.write(file, program)
         os.close(file)
 
 orders = [rng.sample(folders, 60) for _ in range(20)]
