@@ -9,6 +9,15 @@
   bench's own. A wanted copy that's in none of them is reported.
 - **Are the benches separate machines?** They're taken to see the same files. The survey is of the
   machine that the program runs on, with the rights of the user who runs it.
+- **Do the benches run programs for other systems, through qemu or wine?** `binfmt_misc` rules
+  aren't read. So a Windows program is said to fail even where wine would start it, and an ELF
+  program for another processor is shown as starting, if its loader is there or it needs none, even
+  where nothing can run it. The alternative is to read those rules and check the processor.
+- **Should `diff` warn of a #! line that goes through another program,** as `env -S nice python`
+  does? It stops at `nice` without a word, and so can miss a different python. The alternative is a
+  list of such programs to follow or to warn of.
+- **Does a named pipe with execute permission win?** Here only a regular file does, as for env. bash
+  stops at the pipe, and never reaches the copy that's shown as winning.
 
 ## Rules that must always hold
 1. No program that's found is ever run, and nothing on the disk is changed.
@@ -45,6 +54,7 @@
   one that a single-program coreutils installs.
 - A winner is said to fail if it's an ELF program whose loader can't be executed, or a binary file
   that's no ELF program at all. A loader only gets a `via` row when it's at fault.
+- `diff` shows benches that agree together, with the paths that the first of them uses.
 - A proposed order keeps other commands' copies where the wants allow. Commands that ask the same of
   the order are kept together, the largest such group first. So no further group could be kept as
   well, though another choice might change fewer commands. After those, it keeps the interpreters

@@ -99,23 +99,32 @@ These are **proved**, for any survey:
   No lookup in it can fail, and nor can any index or sum in the program's own code.
 - Following a script's interpreters always ends, and so does making each report from a survey.
 
-The proofs start at the survey, and stop before the wording. These are **only tested**:
-- That the survey matches the disk, and that #! lines and env are followed as Linux follows them.
-  test/against_linux.py builds random labs, and compares all four commands with what bash, env and
-  the kernel really do.
+The proofs start at the survey, which is the program's record of the disk, and stop before anything
+is printed. These are **only tested**:
+- That the survey matches the disk, and that #! lines, env and loaders are followed as Linux follows
+  them. So `diff` is proved to compare what the program thinks is loaded, and not that it thinks
+  right. test/against_linux.py builds random labs, and compares all four commands with what bash,
+  env and the kernel really do.
 - That what couldn't be seen isn't passed off as not being there. test/denied.py tries folders and
   files that really can't be entered, listed or read, and a simulation makes the disk fail during a
   survey.
-- That an order which already works is kept, and that other commands keep their copies where they
-  can. These are compared with trying every order of a few folders.
-- Reading the lab file, wording the reports, and the exit codes.
+- That an order which already works is kept, and that other commands keep their copies and
+  interpreters where they can. These are compared with trying every order of a few folders.
+- That the lab file's benches and wants are the ones that reach the proved code, that the reports
+  print its answers, and the exit codes.
 
 ## Limits
 - It doesn't know a shell's aliases, functions, builtins or remembered paths, or what a wrapper
-  script runs after its first line.
+  script runs after its first line. Nor does it follow a program such as `nice` or a second env that
+  starts another, so `diff` misses a difference that comes after one.
+- An interpreter's own arguments aren't checked, and nor is what follows the command after `env -S`.
+  A mistake there may stop a script that's shown as starting.
 - An ELF program is taken to start if its headers are whole and its loader may be executed. Its
   processor and libraries aren't checked, and nor are `binfmt_misc` rules.
-- env is known by its name on the #! line, or at the end of that path's links. It isn't followed if
-  it's a copy or a hard link of another name, or when it's started by env itself.
+- env is known by its name on the #! line, or at the end of that path's links. A copy or a hard link
+  of another name isn't followed.
+- A line of the lab file can't be continued with a backslash. A byte that isn't UTF-8 has to be
+  written as it is, and not as the `$'\xNN'` that reports show.
 - With 60 folders and 10,000 commands scattered among them, `order` takes about a second for each
-  bench, and the others far less. With 200 folders and 50,000 commands, it takes minutes.
+  bench, and the others far less. With 200 folders and 50,000 commands scattered in that way, it
+  takes minutes, but only seconds if they're six generations of the same packages.
