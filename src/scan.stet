@@ -31,7 +31,7 @@ pub fn survey(folders: [Text], asked: [Lead]) -> Survey {
 
   // Any command may be in a folder that can't be listed, and env's search for any command ends at a
   // loop of links. So each is looked for in both.
-  unlisted = states.keys().filter(folder => states[folder] is :unlisted | :unresolvable)
+  searched_blind = states.keys().filter(folder => states[folder] is :unlisted | :unresolvable)
   var commands = Map<Text, Copies>(), paths = Map<Text, Entry>(), headers = Map<FileId, Header>()
   var leads = holders.map((name, _) => Lead.command(name))
   leads.extend(asked)
@@ -45,7 +45,7 @@ pub fn survey(folders: [Text], asked: [Lead]) -> Survey {
     match lead {
       :command(name) => if not commands.has(name) {
         var candidates = holders.swap_remove(name) else []
-        candidates.extend(unlisted)
+        candidates.extend(searched_blind)
         copies = look_up(name, candidates)
         leads.append(add_headers(edit headers, copies.by_folder.values()))
         commands[name] = copies
