@@ -1,23 +1,7 @@
 # Notes
 
 ## Open questions
-- **Does a script win if its interpreter is missing?** The spec only rules out broken links and files
-  without execute permission. Here it wins and is reported as unable to start, which is what bash
-  does. The C library's `execvp` moves on to the next copy, so a tool that's started that way may
-  get a copy that's shown as hidden.
-- **May a proposal add folders to a bench?** The spec says "a folder order", so it only reorders the
-  bench's own. A wanted copy that's in none of them is reported.
-- **Are the benches separate machines?** They're taken to see the same files. The survey is of the
-  machine that the program runs on, with the rights of the user who runs it.
-- **Do the benches run programs for other systems, through qemu or wine?** `binfmt_misc` rules
-  aren't read. So a Windows program is said to fail even where wine would start it, and an ELF
-  program for another processor is shown as starting, if its loader is there or it needs none, even
-  where nothing can run it. The alternative is to read those rules and check the processor.
-- **Should `diff` warn of a #! line that goes through another program,** as `env -S nice python`
-  does? It stops at `nice` without a word, and so can miss a different python. The alternative is a
-  list of such programs to follow or to warn of.
-- **Does a named pipe with execute permission win?** Here only a regular file does, as for env. bash
-  stops at the pipe, and never reaches the copy that's shown as winning.
+None.
 
 ## Rules that must always hold
 1. No program that's found is ever run, and nothing on the disk is changed.
@@ -25,14 +9,25 @@
    without execute permission never wins.
 3. Two paths to one file are no conflict: neither hides the other, benches don't differ by them, and
    either one satisfies a want.
-4. A proposed order has just the bench's folders, and selects every wanted copy.
-5. I'm only told that my wants contradict each other if no order satisfies them, and each want
-   that's named is needed for the contradiction.
+4. A list that `order` proposes has just the bench's folders, and selects every wanted copy.
+5. I'm only told that my wants contradict each other if no order satisfies them, or for `pin` no
+   folder of links, and each want that's named is needed for the contradiction.
 6. What couldn't be seen is never passed off as not being there.
+7. Once `pin`'s script has run and its lists are in use, every wanted copy wins, and each command
+   runs just what `pin` showed, or what it ran before if it wasn't shown.
+8. No name or path, however odd, makes the script do anything but make the folder and its links. It
+   never deletes or overwrites anything but a symbolic link in that folder.
 
 ## Other rules that a user would notice
 - Two paths are one file if they have the same device and inode. Identical contents aren't enough.
-- A want is for a file, by any path to it, and applies to every bench.
+- A want is for a file, by any path to it, and applies to every bench. `order` reports a wanted copy
+  that's in none of a bench's folders, and doesn't add a folder for it.
+- All benches are taken to see the same files. The survey is of the machine that the program runs
+  on, with the rights of the user who runs it.
+- Only a regular file wins, as for env. A named pipe with execute permission is skipped, though bash
+  would stop at it.
+- A script wins even if its interpreter is missing, as in bash, and is reported as unable to start.
+  A tool that's started by `execvp` may get the next copy instead.
 - An empty entry in a search list is the working folder. That and any other relative folder gets a
   warning. Relative folders, interpreters and wanted paths start from where the program is run.
 - A folder that's repeated in a search list counts once, and a proposed order has it once.
@@ -42,8 +37,9 @@
   warning too, and never wins.
 - A folder that can be entered but not listed gets a warning, and is searched for every command
   that's known from another folder, a want, a script or the command line.
-- `diff` and `order` warn of each winner whose interpreters aren't all known, because a file can't
-  be read or env isn't followed. It may differ in a way that they don't show.
+- `diff`, `order` and `pin` warn of each winner whose interpreters aren't all known, because a file
+  can't be read or env isn't followed. It may differ in a way that they don't show. There's no
+  warning for a #! line that goes through another program, as `env -S nice python` does.
 - Any other failure to examine a file, such as a disk's error, ends the run with no report.
 - A command's name has to match a folder's listing exactly, even on a disk that ignores case.
 - `#!/usr/bin/env NAME` is searched for on the bench's own list, as env does it: a copy whose
@@ -53,7 +49,8 @@
   command. Then a note says that the rest is unknown, as it does if env is a script other than the
   one that a single-program coreutils installs.
 - A winner is said to fail if it's an ELF program whose loader can't be executed, or a binary file
-  that's no ELF program at all. A loader only gets a `via` row when it's at fault.
+  that's no ELF program at all, even where wine would start it. A loader only gets a `via` row when
+  it's at fault.
 - `diff` shows benches that agree together, with the paths that the first of them uses.
 - A proposed order keeps other commands' copies where the wants allow. Commands that ask the same of
   the order are kept together, the largest such group first. So no further group could be kept as
@@ -62,3 +59,24 @@
 - Each want appears in at most one contradiction, and the wants that appear in none can all be met.
   Dropping one want from each contradiction may reveal another.
 - Names are quoted for bash, with `\xNN` for control characters and bytes that aren't UTF-8.
+
+### Pinning
+- The folder is to hold one link for each wanted command, whichever benches are chosen. Its text is
+  the path in the command's first want, with the working folder's real path before a relative one.
+- A bench's proposed list is the folder and then its own. If an entry will lead to the folder once
+  that's made, the first such entry moves to the front instead.
+- `was` is about today's disk and list. `wins` and `also changes` are about the proposed list, on
+  the disk as it will be. The warnings cover both, and also name a loader that will be another file.
+- A want can't be pinned if its file can't be executed today, even if a planned link would mend its
+  path. Nor can it if no link can have its name, as with `..`.
+- Of the other wants, each contradicts the earliest one that names a different file for its command
+  and isn't in a contradiction yet.
+- If there are no such problems, a want is still reported if its link wouldn't reach the file, as
+  when it would be one link more than Linux follows.
+- The folder is refused if its path is empty, has a colon or has no parent, if it can't be listed
+  and entered, or if it holds anything but symbolic links. So is a wanted path, or the folder's own,
+  that leads through a link in the folder.
+- The script goes by the folder's real path, and stops if that has come to lead elsewhere. It takes
+  `ln` and the like from the system's own folders, and not from PATH.
+- The script only touches the names in the report, and stops at one that's no longer a link. If
+  anything else has appeared in the folder, it leaves that alone, and fails once the links are made.
