@@ -1,10 +1,12 @@
 // Asks Linux about one path at a time. Links and permissions are judged by the kernel, so ACLs and
 // noexec mounts count. Only a failure that a shell's search would meet too becomes an answer. Any
 // other, such as a failing disk, ends the survey.
+part pin_folder
+
 import file_details
 import io
 import system
-import unix { FileInfo }
+import unix { FileInfo, Metadata }
 import ./elf
 import ./header { Header, Shebang }
 import ./survey { Entry, FileId, FolderState, Target }
@@ -76,9 +78,10 @@ fn target_of(path: Str) -> Target {
   }
 
   metadata = found else return :missing
-  id = FileId { device: metadata.device, inode: metadata.inode }
-  :found(id, metadata.kind == :file, may_execute(path))
+  :found(id_of(metadata), metadata.kind == :file, may_execute(path))
 }
+
+fn id_of(metadata: Metadata) -> FileId { FileId { device: metadata.device, inode: metadata.inode } }
 
 fn may_execute(path: Str) -> Bool {
   match FileInfo.check_access(path_of(path), :execute) {

@@ -4,7 +4,9 @@ must only panic explicitly
 import cli
 import io
 import system
+import ./disk { PinFolder, UnfitFolder }
 import ./lab { BadLine, Bench, CommandName, Lab }
+import ./pinning
 import ./quoting { quote }
 import ./report { Report }
 import ./scan
@@ -26,6 +28,7 @@ type Action =
   | hidden(lab: cli.FileOrDash)  // show the commands whose winner hides a different file
   | diff(lab: cli.FileOrDash)  // show the commands that differ between benches
   | order(lab: cli.FileOrDash)  // propose an order of folders that gives the wanted copies
+  | pin(lab: cli.FileOrDash, folder: Text)  // propose a folder of links to the wanted copies
 
 Options is cli.Cli { benches as "-b --bench NAME", action as "COMMAND" }
 
@@ -83,6 +86,30 @@ fn run(options: Options) -> Report {
       warn(report.comparison_warnings(found, benches))
       report.orders(found, benches, wants)
     }
+    :pin(file, folder) => pin(read_lab(file, options.benches), folder)
+  }
+}
+
+fn pin(chosen: Lab, path: Str) -> Report {
+  if chosen.wants.is_empty() { fail Refusal.no_wants }
+  present = disk.read_pin_folder(path)
+
+  var planned = PinFolder { ..present, links: Map() }
+  for name, want in pinning.first_wants(chosen.wants) {
+    planned.links[name] = disk.absolute(want.path)
+  }
+
+  report.pins(path, pinning.steps(present.links, planned.links))
+}
+
+fn describe(folder: UnfitFolder) -> Text {
+  path = quote(folder.path)
+  match folder.reason {
+    :empty_path => "the folder's path is empty"
+    :has_colon => "{path} has a colon, so it can't be on a search list"
+    :no_parent => "{path} can't be made, since its parent folder doesn't exist"
+    :unusable => "{path} isn't a folder that can be listed and entered"
+    :holds(name) => "{path} holds {quote(name)}, which isn't a symbolic link"
   }
 }
 
@@ -99,6 +126,7 @@ fn main() -> u8 {
       Refusal(:no_wants) => "the lab file wants nothing"
       Refusal(:unknown_bench(name)) => "the lab file has no bench named {quote(name)}"
       Refusal(:nothing_to_compare) => "diff needs at least two benches"
+      UnfitFolder(folder) => describe(folder)
       io.Error(e) => "{e}"
     })
   }

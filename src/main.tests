@@ -375,6 +375,60 @@ test "a link into a folder that can't be entered gets a warning" with scenarios 
   })
 }
 
+test "pin has a row for each name in its folder, whichever benches are chosen" with scenarios {
+  wants = "want ld /gen2/ld\nwant flash /gen1/flash\nwant cc /current/cc\nwant cc /gen2/cc-2"
+  with_lab(two_benches + wants, () => {
+    make_link("/pins/cc", "/gen2/cc-2")
+    make_link("/pins/ld", "/gen2/ld")
+    make_link("/pins/dead", "/gone")
+    expect run_command("pin lab /pins -b {each("old", "new")}").stdout.starts_with("""
+      folder /pins
+        relink cc -> /current/cc
+        remove dead
+        link flash -> /gen1/flash
+        keep ld -> /gen2/ld
+
+      """)
+  })
+}
+
+test "a link has the wanted path as it's written, after the working folder" with scenarios {
+  with_lab("bench a /gen1\nwant cc ./tools/../tools/cc", () => {
+    make_program("tools/cc")
+    row = "  link cc -> {disk.join(io.real_path("."), "./tools/../tools/cc")}\n"
+    expect run_command("pin lab /pins").stdout.starts_with("folder /pins\n{row}")
+  })
+}
+
+test "pin refuses a folder that isn't fit for its links, and says nothing else" with scenarios {
+  unusable = "isn't a folder that can be listed and entered"
+  no_parent = "can't be made, since its parent folder doesn't exist"
+  (folder, reason) = each(
+    ("pins:new", "has a colon, so it can't be on a search list"),
+    ("absent/pins", no_parent),
+    ("absent/.", no_parent),
+    ("absent/../pins", no_parent),
+    ("/gen1/cc/pins", no_parent),
+    ("/gen1/cc", unusable),
+    ("/gen1/cc/", unusable),
+    ("/gen3/cc", unusable),
+    ("/gen3/cc/", unusable),
+    ("/blind", unusable),
+    ("/shut", unusable),
+    ("/shut/pins", unusable),
+    ("pins", "holds handmade, which isn't a symbolic link"),
+    ("/nested", "holds inner, which isn't a symbolic link"),
+  )
+
+  with_lab("bench a gen1\nwant cc /gen1/cc", () => {
+    make_file("pins/handmade", "keep me\n")
+    make_link("/nested/inner/cc", "/gen1/cc")
+    file_details.make_folder("/blind", 0o300)
+    file_details.make_folder("/shut", 0o600)
+    expect_refusal("pin lab {folder}", "", "{folder} {reason}")
+  })
+}
+
 test "a bad lab file or command line exits with 2" with scenarios {
   with_lab(two_benches, () => {
     expect_refusal("which gone", "", "\"gone\": no such file or folder")
@@ -383,6 +437,8 @@ test "a bad lab file or command line exits with 2" with scenarios {
     expect_refusal("which lab -b x", "", "the lab file has no bench named x")
     expect_refusal("diff lab -b old", "", "diff needs at least two benches")
     expect_refusal("order lab", "", "the lab file wants nothing")
+    expect_refusal("pin lab /pins", "", "the lab file wants nothing")
+    expect_refusal("pin - ''", "bench a /gen1\nwant cc /gen1/cc", "the folder's path is empty")
     expect run_command("which lab /gen1/cc").exit_code == 2
   })
 }

@@ -2,6 +2,7 @@
 import ./lab { Bench, Want }
 import ./launch
 import ./outcome
+import ./pinning { Step }
 import ./plan
 import ./quoting { quote }
 import ./survey { Copies, Entry, FolderState, Survey }
@@ -95,6 +96,23 @@ pub fn orders(survey: Survey, benches: [Bench], wants: [Want]) -> Report {
         for group in groups { report.add_contradiction(survey, bench.folders, group) }
       }
     }
+  }
+
+  report
+}
+
+// Shows what becomes of each name in a folder of links.
+pub fn pins(folder: Str, steps: [(Text, Step)]) -> Report {
+  claim terminates
+
+  var report = Report { text: "folder {quote(folder)}\n" }
+  for (name, step) in steps {
+    report.text.add(match step {
+      :link(text) => "  link {quote(name)} -> {quote(text)}\n"
+      :keep(text) => "  keep {quote(name)} -> {quote(text)}\n"
+      :relink(text) => "  relink {quote(name)} -> {quote(text)}\n"
+      :remove => "  remove {quote(name)}\n"
+    })
   }
 
   report
