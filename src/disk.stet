@@ -12,6 +12,7 @@ import ./header { Header, Shebang }
 import ./survey { Entry, FileId, FolderState, Target }
 
 const max_links = 40  // Linux follows no more than this for one path.
+pub const max_name_bytes = 255
 
 pub data Listing { state: FolderState, names: List<Text> = [] }
 

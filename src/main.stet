@@ -94,6 +94,10 @@ fn pin(chosen: Lab, path: Str) -> Report {
   if chosen.wants.is_empty() { fail Refusal.no_wants }
   present = disk.read_pin_folder(path)
 
+  today = take_survey(chosen.benches, scan.leads_of(chosen.wants))
+  problems = pinning.problems(today, chosen.wants)
+  if not problems.is_empty() { return report.pin_problems(today, path, problems) }
+
   var planned = PinFolder { ..present, links: Map() }
   for name, want in pinning.first_wants(chosen.wants) {
     planned.links[name] = disk.absolute(want.path)

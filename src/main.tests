@@ -400,6 +400,35 @@ test "a link has the wanted path as it's written, after the working folder" with
   })
 }
 
+test "pin shows the wants that can't be pinned, in place of all else" with scenarios {
+  lab_text = """
+    bench a /gen1
+    want ld /gen3/ld
+    want cc /gen1/cc
+    want make /gen1/cc
+    want gdb /gen1/gdb
+    want cc /gen2/cc
+    want .. /gen1/cc
+    want ld /gen2/ld
+    """
+
+  with_lab(lab_text, () => expect_output("pin lab pins", 1, """
+    folder pins
+      this want can't be met
+        line 2: want ld /gen3/ld
+          /gen3/ld (no execute permission)
+      these wants contradict each other
+        line 3: want cc /gen1/cc
+        line 6: want cc /gen2/cc
+      this want can't be met
+        line 5: want gdb /gen1/gdb
+          /gen1/gdb (no such file)
+      this want can't be met
+        line 7: want .. /gen1/cc
+          no link can have that name
+    """))
+}
+
 test "pin refuses a folder that isn't fit for its links, and says nothing else" with scenarios {
   unusable = "isn't a folder that can be listed and entered"
   no_parent = "can't be made, since its parent folder doesn't exist"

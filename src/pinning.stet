@@ -1,8 +1,52 @@
 // Plans a folder that holds a link to each wanted copy.
+import system
+import ./disk
 import ./lab { Want }
+import ./survey { FileId, Survey }
 
 // What becomes of one name in the folder. Each text is the one that the link is to have.
 pub type Step = link(Text) | keep(Text) | relink(Text) | remove
+
+// Why some wants can't be pinned.
+pub type Problem =
+  | cannot_execute(Want)
+  | bad_name(Want)  // no link can have its command's name
+  | contradiction(Want, Want)
+
+// Returns the wanted file, if it can be executed.
+pub fn file_of(survey: Survey, want: Want) -> FileId? { survey.paths.get(want.path)?.executable() }
+
+pub fn is_link_name(name: Str) -> Bool {
+  name != "." and name != ".." and system.raw_name_bytes(name).size <= disk.max_name_bytes
+}
+
+// Returns the problems in order of their first lines. No want is in two of them.
+pub fn problems(survey: Survey, wants: [Want]) -> List<Problem> {
+  // For each command, these wants all name one file, and aren't in a contradiction yet.
+  var unopposed = Map<Text, List<Want>>(), found = List<Problem>()
+  for want in wants {
+    if file_of(survey, want) is none {
+      found.push(:cannot_execute(want))
+    } else if not is_link_name(want.command) {
+      found.push(:bad_name(want))
+    } else {
+      edit earlier = unopposed.get_or_insert(want.command, [])
+      if earlier.first() is some(first) and file_of(survey, first) != file_of(survey, want) {
+        found.push(:contradiction(earlier.remove(0), want))
+      } else {
+        earlier.push(want)
+      }
+    }
+  }
+
+  found.sorted_by(problem => problem.first_line())
+}
+
+fn Problem.first_line(self) -> Int {
+  match self {
+    :cannot_execute(want) | :bad_name(want) | :contradiction(want, _) => want.line_number
+  }
+}
 
 // Returns the first want for each command, which is the one that its link is made from.
 pub fn first_wants(wants: [Want]) -> Map<Text, Want> {

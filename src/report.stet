@@ -2,7 +2,7 @@
 import ./lab { Bench, Want }
 import ./launch
 import ./outcome
-import ./pinning { Step }
+import ./pinning { Problem, Step }
 import ./plan
 import ./quoting { quote }
 import ./survey { Copies, Entry, FolderState, Survey }
@@ -118,6 +118,26 @@ pub fn pins(folder: Str, steps: [(Text, Step)]) -> Report {
   report
 }
 
+// Shows the wants that can't be pinned.
+pub fn pin_problems(survey: Survey, folder: Str, problems: [Problem]) -> Report {
+  claim terminates
+
+  var report = Report { text: "folder {quote(folder)}\n", has_findings: true }
+  for problem in problems {
+    match problem {
+      :cannot_execute(want) => report.add_unmet(want, route_and_defect(survey.paths[want.path]))
+      :bad_name(want) => report.add_unmet(want, "no link can have that name")
+      :contradiction(one, other) => {
+        report.text.add("  these wants contradict each other\n")
+        report.add_want(one)
+        report.add_want(other)
+      }
+    }
+  }
+
+  report
+}
+
 // Returns a line for each way in which a folder may not be searched as its owner expects.
 pub fn folder_warnings(survey: Survey) -> List<Text> {
   var warnings = List<Text>()
@@ -187,7 +207,7 @@ fn Report.add_command(edit self, survey: Survey, name: Str, folders: [Text]) {
       :wins => @add_winner("wins", survey, name, folders)
       :hidden => @add_row("hidden", route(entry))
       :same_file_as(earlier) => @add_row("same", "{route(entry)} (the file at {quote(earlier)})")
-      :skipped => @add_row("skipped", "{route(entry)} ({defect(entry)})")
+      :skipped => @add_row("skipped", route_and_defect(entry))
     }
   }
 
@@ -260,12 +280,11 @@ fn Report.add_contradiction(edit self, survey: Survey, folders: [Text], group: [
   proved require every want in group { plan.is_surveyed(survey, want) }
 
   if group is [want] {
-    @text.add("  this want can't be met\n")
     entry = survey.paths[want.path]
-    return @add_want(
+    return @add_unmet(
       want,
       if entry.executable() is none {
-        "{route(entry)} ({defect(entry)})"
+        route_and_defect(entry)
       } else {
         "none of this bench's folders has that file as {quote(want.command)}"
       },
@@ -279,13 +298,19 @@ fn Report.add_contradiction(edit self, survey: Survey, folders: [Text], group: [
   for at, demand in demands {
     holders = demand.holders.map(folder => quote(folder))
     rivals = demand.rivals.filter(folder => needed.has(folder)).map(folder => quote(folder))
-    @add_want(group[at], "needs {holders.join(" or ")} before {rivals.join(" and ")}")
+    @add_want(group[at])
+    @text.add("      needs {holders.join(" or ")} before {rivals.join(" and ")}\n")
   }
 }
 
-fn Report.add_want(edit self, want: Want, remark: Str) {
+fn Report.add_unmet(edit self, want: Want, reason: Str) {
+  @text.add("  this want can't be met\n")
+  @add_want(want)
+  @text.add("      {reason}\n")
+}
+
+fn Report.add_want(edit self, want: Want) {
   @text.add("    line {want.line_number}: want {quote(want.command)} {quote(want.path)}\n")
-  @text.add("      {remark}\n")
 }
 
 // Returns the entry's path, and each link after it.
@@ -293,6 +318,12 @@ fn route(entry: Entry) -> Text {
   var text = quote(entry.path)
   for link in entry.links { text.add(" -> {quote(link)}") }
   text
+}
+
+fn route_and_defect(entry: Entry) -> Text {
+  require entry.executable() is none
+
+  "{route(entry)} ({defect(entry)})"
 }
 
 // Says why an entry can't be executed.
