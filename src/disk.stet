@@ -1,7 +1,9 @@
 // Asks Linux about one path at a time. Links and permissions are judged by the kernel, so ACLs and
 // noexec mounts count. Only a failure that a shell's search would meet too becomes an answer. Any
 // other, such as a failing disk, ends the survey.
-part pin_folder
+//
+// A function that's given `pins` answers for the disk as it will be once that folder is made.
+part pin_folder, foresight
 
 import file_details
 import io
@@ -16,7 +18,17 @@ pub const max_name_bytes = 255
 
 pub data Listing { state: FolderState, names: List<Text> = [] }
 
-pub fn list_folder(folder: Str) -> Listing {
+pub fn list_folder(folder: Str, pins: PinFolder? = none) -> Listing {
+  match locate(folder, pins, follow: true) {
+    :same_as(path) => list_folder_today(path)
+    :pin_folder => Listing { state: :listed, names: (pins else never).links.keys() }
+    :nowhere(:denied) => Listing { state: :denied }
+    :nowhere(:unresolvable) => Listing { state: :unresolvable }
+    else => Listing { state: :missing }
+  }
+}
+
+fn list_folder_today(folder: Str) -> Listing {
   metadata = file_details.metadata(path_of(folder), follow: true) catch e {
     return match e.reason {
       :denied => Listing { state: :denied }
@@ -36,12 +48,14 @@ pub fn list_folder(folder: Str) -> Listing {
   Listing { state: :listed, names }
 }
 
-pub fn entry_at(path: Str) -> Entry {
-  Entry { path, links: links_from(path), target: target_of(path) }
+pub fn entry_at(path: Str, pins: PinFolder? = none) -> Entry {
+  Entry { path, links: links_from(path, pins), target: target_of(path, pins) }
 }
 
-pub fn read_header(path: Str) -> Header {
-  file = open_if_allowed(path) else return :unreadable
+pub fn read_header(path: Str, pins: PinFolder? = none) -> Header {
+  :same_as(path_today) =
+    locate(path, pins, follow: true) else fail io.error(path_of(path), :changed)
+  file = open_if_allowed(path_today) else return :unreadable
   var start = List.filled(header.size, u8(0))
   count = file.read_at(0, edit start)
   if start.starts_with(elf.magic) { return elf.read_header(file, start[..count]) }
@@ -51,7 +65,8 @@ pub fn read_header(path: Str) -> Header {
 
   // Only the file's own name counts, since a link named env may lead to a program such as busybox,
   // which goes by the name that it's started by.
-  links_to_env = links_from(line.interpreter).last() is some(last) and header.is_named_env(last)
+  links_to_env =
+    links_from(line.interpreter, pins).last() is some(last) and header.is_named_env(last)
   :script(Shebang { ..line, links_to_env })
 }
 
@@ -69,17 +84,29 @@ fn open_if_allowed(path: Str) -> io.File? {
   }
 }
 
-fn target_of(path: Str) -> Target {
-  found = file_details.metadata(path_of(path), follow: true) catch e {
-    return match e.reason {
-      :denied => :denied
-      :invalid => :unresolvable
-      else => fail e
+fn target_of(path: Str, pins: PinFolder?) -> Target {
+  match locate(path, pins, follow: true) {
+    :same_as(path_today) => target_today(path_today)
+    :nowhere(target) => target
+    // A folder that isn't there yet has no inode, so its parent's stands in for it.
+    :pin_folder | :pin(_) => match (pins else never).site {
+      :existing(id) | :vacant(id, _) => :found(id, false, true)
     }
   }
+}
 
+fn target_today(path: Str) -> Target {
+  found = file_details.metadata(path_of(path), follow: true) catch e { return target_after(e) }
   metadata = found else return :missing
   :found(id_of(metadata), metadata.kind == :file, may_execute(path))
+}
+
+fn target_after(failure: io.Error) -> Target {
+  match failure.reason {
+    :denied => :denied
+    :invalid => :unresolvable
+    else => fail failure
+  }
 }
 
 fn id_of(metadata: Metadata) -> FileId { FileId { device: metadata.device, inode: metadata.inode } }
@@ -94,12 +121,18 @@ fn may_execute(path: Str) -> Bool {
 }
 
 // Returns where a path leads, a link at a time. A loop is shown once.
-fn links_from(path: Str) -> List<Text> {
+fn links_from(path: Str, pins: PinFolder?) -> List<Text> {
   var links = List<Text>(), current = Text(path)
   while links.size < max_links {
-    target = read_link(current) else break
+    target = match locate(current, pins, follow: false) {
+      :same_as(path_today) => read_link(path_today) else break
+      :pin(text) => text
+      :pin_folder | :nowhere(_) => break
+    }
+
     (parent, _) = split_last(current)
-    current = with_real_parent(if target.starts_with("/") { target } else { join(parent, target) })
+    next = if target.starts_with("/") { target } else { join(parent, target) }
+    current = with_real_parent(next, pins)
 
     is_repeat = current == path or links.has(current)
     links.push(current)
@@ -125,12 +158,16 @@ fn read_link(path: Str) -> Text? {
 }
 
 // A `..` can't just be cut out of the text, since the folder before it may be a link.
-fn with_real_parent(path: Str) -> Text {
+fn with_real_parent(path: Str, pins: PinFolder?) -> Text {
   (parent, name) = split_last(path)
   if name.is_empty() { return path }
-  real_parent = io.real_path(path_of(parent)) catch e {
-    if is_out_of_reach(e) { return path }
-    fail e
+  real_parent = match locate(parent, pins, follow: true) {
+    :same_as(path_today) => io.real_path(path_of(path_today)) catch e {
+      if is_out_of_reach(e) { return path }
+      fail e
+    }
+    :pin_folder => (pins else never).real_path
+    :pin(_) | :nowhere(_) => return path
   }
 
   join(real_parent, name)

@@ -29,10 +29,10 @@ fn find_pin_folder(path: Str) -> PinFolder {
   if path.is_empty() { fail Unfit.empty_path }
   if path.has(':') { fail Unfit.has_colon }
 
-  listing = list_folder(path)
+  listing = list_folder_today(path)
   if listing.state is :missing { return vacant_folder(path) }
   if listing.state is not :listed { fail Unfit.unusable }
-  :found(id, _, _) = target_of(path) else fail Unfit.unusable
+  :found(id, _, _) = target_today(path) else fail Unfit.unusable
 
   var folder = PinFolder { path, real_path: io.real_path(path_of(path)), site: :existing(id) }
   for name in listing.names {

@@ -1,5 +1,5 @@
 // Makes a survey of the lab's folders.
-import ./disk
+import ./disk { PinFolder }
 import ./header { Header }
 import ./lab { Want }
 import ./survey {
@@ -16,7 +16,8 @@ pub fn leads_of(wants: [Want]) -> List<Lead> {
 }
 
 // Surveys every command in the folders, all that's in `asked`, and the interpreters of them all.
-pub fn survey(folders: [Text], asked: [Lead]) -> Survey {
+// With `pins`, the survey is of the disk as it will be once that folder is made.
+pub fn survey(folders: [Text], asked: [Lead], pins: PinFolder? = none) -> Survey {
   claim if succeeds {
     every lead in asked { covers(result.commands, result.paths, lead) }
   }
@@ -24,7 +25,7 @@ pub fn survey(folders: [Text], asked: [Lead]) -> Survey {
   var states = Map<Text, FolderState>(), holders = Map<Text, List<Text>>()
   for folder in folders {
     if states.has(folder) { continue }
-    listing = disk.list_folder(folder)
+    listing = disk.list_folder(folder, pins)
     states[folder] = listing.state
     for name in listing.names { holders.get_or_insert(name, []).push(folder) }
   }
@@ -46,13 +47,13 @@ pub fn survey(folders: [Text], asked: [Lead]) -> Survey {
       :command(name) => if not commands.has(name) {
         var candidates = holders.swap_remove(name) else []
         candidates.extend(searched_blind)
-        copies = look_up(name, candidates)
-        leads.append(add_headers(edit headers, copies.by_folder.values()))
+        copies = look_up(name, candidates, pins)
+        leads.append(add_headers(edit headers, copies.by_folder.values(), pins))
         commands[name] = copies
       }
       :path(path) => if not paths.has(path) {
-        entry = disk.entry_at(path)
-        leads.append(add_headers(edit headers, [entry]))
+        entry = disk.entry_at(path, pins)
+        leads.append(add_headers(edit headers, [entry], pins))
         paths[path] = entry
       }
     }
@@ -61,10 +62,10 @@ pub fn survey(folders: [Text], asked: [Lead]) -> Survey {
   Survey(states, commands, paths, headers)
 }
 
-fn look_up(name: Str, folders: [Text]) -> Copies {
+fn look_up(name: Str, folders: [Text], pins: PinFolder?) -> Copies {
   var copies = Copies {}
   for folder in folders {
-    entry = disk.entry_at(disk.join(folder, name))
+    entry = disk.entry_at(disk.join(folder, name), pins)
     if entry.target is :missing and entry.links.is_empty() { continue }
     copies.by_folder[folder] = entry
   }
@@ -73,7 +74,11 @@ fn look_up(name: Str, folders: [Text]) -> Copies {
 }
 
 // Reads each file once, however many paths lead to it, and returns what the first lines name.
-fn add_headers(edit headers: Map<FileId, Header>, entries: [Entry]) -> List<Lead> {
+fn add_headers(
+  edit headers: Map<FileId, Header>,
+  entries: [Entry],
+  pins: PinFolder?,
+) -> List<Lead> {
   claim if succeeds {
     every entry in entries { has_header(headers, entry.target) }
       and every id, _ in old headers { headers.has(id) }
@@ -86,7 +91,7 @@ fn add_headers(edit headers: Map<FileId, Header>, entries: [Entry]) -> List<Lead
   for entry in entries {
     id = entry.executable() else continue
     if headers.has(id) { continue }
-    header = disk.read_header(entry.path)
+    header = disk.read_header(entry.path, pins)
     leads.append(named_by(header))
     headers[id] = header
   }

@@ -128,3 +128,68 @@ test "a disk's error at a link isn't taken for a file that can't be read" {
   FileInfo.stat.answer_next(:failed(:other))
   expect disk.read_header("/a/cc") == :program(none)
 }
+
+// Each of these is tried as a link's text, an interpreter and a folder to search.
+const paths_near_pins: List<Text> = [
+  "/lab/pins",
+  "/lab/pins/",
+  "/lab/pins/py",
+  "/lab/pins/py/",
+  "/lab/pins//./py",
+  "/lab/pins/old",
+  "/lab/pins/old/py",
+  "/lab/pins/../a",
+  "/lab/pins/../a/py",
+  "/lab/pins/../pins/py",
+  "/lab/alias",
+  "/lab/alias/py",
+  "/lab/alias/../b/py",
+  "/lab/a/py",
+  "/lab/a/cc",
+  "../pins/py",
+  "../shut/../pins/py",
+]
+
+test "a survey that foresees a folder of links is the one that's taken once it's made" (
+  choices: [u8; 4],
+  old_py: u8?,
+  is_there: Bool,
+  pins_env: Bool,
+) {
+  paths = choices.map(choice => paths_near_pins[Int(choice) % paths_near_pins.size])
+  for path in ["/bin/env", "/lab/a/py", "/lab/b/py"] { make_program(path) }
+  file_details.make_folder("/lab/shut", 0o600)
+  make_link("/lab/alias", "pins")
+  make_link("/lab/a/cc", paths[0])
+  make_link("/lab/b/cc", paths[1])
+  make_file("/lab/a/sign", "#!{paths[2]} cc\n")
+  if is_there {
+    make_link("/lab/pins/old", "../b")
+    if old_py is some(choice) {
+      make_link("/lab/pins/py", paths_near_pins[Int(choice) % paths_near_pins.size])
+    }
+  }
+
+  text: Text = if pins_env { "/bin/env" } else { "/lab/b/../b/py" }
+  planned = PinFolder { ..disk.read_pin_folder("/lab/pins"), links: Map.of_pairs([("py", text)]) }
+  folders: List<Text> = ["/lab/pins", paths[3], "/lab/a", "/lab/b"]
+  foreseen = survey(folders, [], planned)
+
+  for name in ["old", "py"] { io.remove("/lab/pins/{name}") }
+  make_link("/lab/pins/py", text)
+  real = survey(folders, [])
+  expect foreseen.folders == real.folders and foreseen.headers == real.headers
+  expect comparable(foreseen) == comparable(real)
+}
+
+// Leaves out the inodes of folders, since a new one's can't be foreseen.
+fn comparable(found: Survey) -> Set<Entry> {
+  entries = found.commands.values().flat_map(copies => copies.by_folder.values())
+  Set.of((entries + found.paths.values()).map(entry => match entry.target {
+    :found(_, false, _) => Entry {
+      ..entry,
+      target: :found(FileId { device: 0, inode: 0 }, false, true),
+    }
+    else => entry
+  }))
+}
