@@ -10,13 +10,16 @@ type Place =
   | pin(text: Text)  // a link in that folder, which wasn't to be followed
   | nowhere(Target)
 
-data Route { end: Place, meets_folder: Bool = false }
+data Route { end: Place, meets_folder: Bool = false, follows_pin: Bool = false }
 
 // A folder on the way, by a path that has no links. While the walk is inside a pin folder that
 // isn't there yet, `path` and `id` are its parent's.
 data Position { path: Text, id: FileId?, is_inside: Bool = false }
 
 type Sighting = folder(Position) | file(Text) | link(path: Text) | pin(text: Text) | nothing(Target)
+
+// Whether the path leads through one of this folder's links, even to nothing.
+pub fn PinFolder.has_link_on(self, path: Str) -> Bool { @walk(path, follow: true).follows_pin }
 
 // With no `pins`, this is about today's disk. `follow` is whether to follow a link at the end.
 fn locate(path: Str, pins: PinFolder?, follow: Bool) -> Place {
@@ -45,7 +48,10 @@ fn PinFolder.walk(self, path: Str, follow: Bool) -> Route {
       :link(link) if stops_at_link => return route.ending_at(:same_as(link))
       :link(link) => read_link(link) else return route.ending_at(:nowhere(:denied))
       :pin(pinned) if stops_at_link => return route.ending_at(:pin(pinned))
-      :pin(pinned) => pinned
+      :pin(pinned) => {
+        route.follows_pin = true
+        pinned
+      }
     }
 
     if links_followed == max_links or is_too_long(text) { return route }

@@ -5,7 +5,7 @@ import cli
 import io
 import system
 import ./disk { PinFolder, UnfitFolder }
-import ./lab { BadLine, Bench, CommandName, Lab }
+import ./lab { BadLine, Bench, CommandName, Lab, Want }
 import ./pinning
 import ./quoting { quote }
 import ./report { Report }
@@ -32,7 +32,12 @@ type Action =
 
 Options is cli.Cli { benches as "-b --bench NAME", action as "COMMAND" }
 
-type Refusal = no_benches | no_wants | unknown_bench(Text) | nothing_to_compare
+type Refusal =
+  | no_benches
+  | no_wants
+  | unknown_bench(Text)
+  | nothing_to_compare
+  | wants_a_pin(Want, folder: Text)
 
 // Leaves out the benches that weren't chosen, so that their folders aren't surveyed.
 fn read_lab(file: cli.FileOrDash, chosen: [Text]) -> Lab {
@@ -93,6 +98,9 @@ fn run(options: Options) -> Report {
 fn pin(chosen: Lab, path: Str) -> Report {
   if chosen.wants.is_empty() { fail Refusal.no_wants }
   present = disk.read_pin_folder(path)
+  for want in chosen.wants {
+    if present.has_link_on(want.path) { fail Refusal.wants_a_pin(want, path) }
+  }
 
   today = take_survey(chosen.benches, scan.leads_of(chosen.wants))
   problems = pinning.problems(today, chosen.wants)
@@ -114,6 +122,7 @@ fn describe(folder: UnfitFolder) -> Text {
     :no_parent => "{path} can't be made, since its parent folder doesn't exist"
     :unusable => "{path} isn't a folder that can be listed and entered"
     :holds(name) => "{path} holds {quote(name)}, which isn't a symbolic link"
+    :behind_own_link => "{path} leads through one of its own links"
   }
 }
 
@@ -130,6 +139,8 @@ fn main() -> u8 {
       Refusal(:no_wants) => "the lab file wants nothing"
       Refusal(:unknown_bench(name)) => "the lab file has no bench named {quote(name)}"
       Refusal(:nothing_to_compare) => "diff needs at least two benches"
+      Refusal(:wants_a_pin(want, folder)) =>
+        "line {want.line_number}: {quote(want.path)} leads through a link in {quote(folder)}"
       UnfitFolder(folder) => describe(folder)
       io.Error(e) => "{e}"
     })

@@ -447,14 +447,38 @@ test "pin refuses a folder that isn't fit for its links, and says nothing else" 
     ("/shut/pins", unusable),
     ("pins", "holds handmade, which isn't a symbolic link"),
     ("/nested", "holds inner, which isn't a symbolic link"),
+    ("/own/self", "leads through one of its own links"),
   )
 
   with_lab("bench a gen1\nwant cc /gen1/cc", () => {
     make_file("pins/handmade", "keep me\n")
     make_link("/nested/inner/cc", "/gen1/cc")
+    make_link("/own/self", ".")
     file_details.make_folder("/blind", 0o300)
     file_details.make_folder("/shut", 0o600)
     expect_refusal("pin lab {folder}", "", "{folder} {reason}")
+  })
+}
+
+test "pin refuses a want that leads through a link in its folder, by any path" with scenarios {
+  path =
+    each("/pins/cc", "/alias/cc", "/links/cc", "/pins/gen/cc", "/pins/dead", "/gen1/../pins/cc")
+  with_lab("bench a gen1\nwant cc /gen1/cc\nwant gdb /gone\nwant cc {path}", () => {
+    make_link("/pins/cc", "/gen1/cc")
+    make_link("/pins/gen", "/gen1")
+    make_link("/pins/dead", "/gone")
+    make_link("/alias", "pins")
+    make_link("/links/cc", "../alias/cc")
+
+    folder = each("/pins", "/alias")
+    expect_refusal("pin lab {folder}", "", "line 4: {path} leads through a link in {folder}")
+  })
+}
+
+test "a want may pass through the folder if it follows no link there" with scenarios {
+  with_lab("bench a /gen1\nwant cc /pins/../gen1/cc", () => {
+    make_link("/pins/cc", "/gen1/cc")
+    expect run_command("pin lab /pins").exit_code == 0
   })
 }
 

@@ -13,6 +13,7 @@ pub type Unfit =
   | no_parent
   | unusable  // it can't be listed and entered
   | holds(name: Text)
+  | behind_own_link  // replacing that link would take the folder away
 
 pub data UnfitFolder { path: Text, reason: Unfit }
 
@@ -39,6 +40,7 @@ fn find_pin_folder(path: Str) -> PinFolder {
     folder.links[name] = read_link(join(path, name)) else fail Unfit.holds(name)
   }
 
+  if folder.has_link_on(path) { fail Unfit.behind_own_link }
   folder
 }
 
