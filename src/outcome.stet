@@ -1,7 +1,7 @@
 // What typing a command comes to on one search list, in a form that can be compared.
 import ./lab { Bench, Want }
 import ./launch { Ending }
-import ./survey { FileId, Survey }
+import ./survey { FileId, Survey, have_same_commands }
 
 // This has no paths in it, so two paths to one file make no difference.
 pub type Outcome = not_found | runs(file: FileId, interpreters: List<FileId?>, ending: Ending)
@@ -13,11 +13,23 @@ pub data Difference { name: Text, groups: List<List<Size>> }
 // On both lists, the command has the same winning file or none, and loads the same files to the
 // same end.
 pub spec fn agree(survey: Survey, one: [Text], other: [Text], name: Str) -> Bool {
-  survey.commands.get(name) is some(copies)
-    and copies.winning_file(one) == copies.winning_file(other)
-    and if copies.winning_file(one) is some(file) {
-      launch.trail(survey, one, :found(file, true, true), [])
-        == launch.trail(survey, other, :found(file, true, true), [])
+  is_unchanged(survey, one, survey, other, name)
+}
+
+// The same, where each list has a survey of its own, since the disk may change too.
+pub spec fn is_unchanged(
+  before: Survey,
+  current: [Text],
+  after: Survey,
+  order: [Text],
+  name: Str,
+) -> Bool {
+  before.commands.get(name) is some(old_copies)
+    and after.commands.get(name) is some(new_copies)
+    and old_copies.winning_file(current) == new_copies.winning_file(order)
+    and if old_copies.winning_file(current) is some(file) {
+      launch.trail(before, current, :found(file, true, true), [])
+        == launch.trail(after, order, :found(file, true, true), [])
     }
 }
 
@@ -84,34 +96,41 @@ pub fn of(survey: Survey, folders: [Text], name: Str) -> Outcome {
   :runs(file, started.interpreters.map(entry => entry.executable()), started.ending)
 }
 
-pub fn differs(survey: Survey, one: [Text], other: [Text], name: Str) -> Bool {
-  proved require survey.commands.has(name)
-  claim result == not agree(survey, one, other, name)
+pub fn differs(before: Survey, current: [Text], after: Survey, order: [Text], name: Str) -> Bool {
+  proved require before.commands.has(name) and after.commands.has(name)
+  claim result == not is_unchanged(before, current, after, order, name)
 
-  of(survey, one, name) != of(survey, other, name)
+  of(before, current, name) != of(after, order, name)
 }
 
 // Returns the commands that nobody asked about, but that a new order changes, in order of name.
-pub fn side_effects(survey: Survey, current: [Text], order: [Text], wants: [Want]) -> List<Text> {
+pub fn side_effects(
+  before: Survey,
+  current: [Text],
+  after: Survey,
+  order: [Text],
+  wants: [Want],
+) -> List<Text> {
+  proved require have_same_commands(before, after)
   claim every name: Text {
     result.has(name)
-      == (survey.commands.has(name)
+      == (before.commands.has(name)
         and not wants.any(want => want.command == name)
-        and not agree(survey, current, order, name))
+        and not is_unchanged(before, current, after, order, name))
   }
 
   wanted = Set.of(wants.map(want => Text(want.command)))
-  names = survey.commands.keys().sorted()
+  names = before.commands.keys().sorted()
   var changed = List<Text>()
   for at, name in names {
     invariant every other: Text {
       changed.has(other)
         == (names[..at].has(other)
           and not wanted.has(other)
-          and not agree(survey, current, order, other))
+          and not is_unchanged(before, current, after, order, other))
     }
 
-    if not wanted.has(name) and differs(survey, current, order, name) { changed.push(name) }
+    if not wanted.has(name) and differs(before, current, after, order, name) { changed.push(name) }
   }
 
   changed

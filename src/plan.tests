@@ -110,7 +110,7 @@ test "if some order meets the want and changes nothing else, so does the proposa
 
   harmless = all_orders(folders).filter(order => {
     found.commands["cc"].winner(order)?.path == "/d/cc"
-      and outcome.side_effects(found, folders, order, wants).is_empty()
+      and outcome.side_effects(found, folders, found, order, wants).is_empty()
   })
 
   expect propose(found, folders, wants) is :order(proposed)

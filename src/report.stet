@@ -5,7 +5,7 @@ import ./outcome
 import ./pinning { Problem, Step }
 import ./plan
 import ./quoting { quote }
-import ./survey { Copies, Entry, FolderState, Survey }
+import ./survey { Copies, Entry, FolderState, Survey, have_same_commands }
 
 // `has_findings` means that something needs a person's attention, and sets the exit code.
 pub data Report { text: Text = "", has_findings: Bool = false }
@@ -90,7 +90,7 @@ pub fn orders(survey: Survey, benches: [Bench], wants: [Want]) -> Report {
   for bench in benches {
     report.add_heading(bench)
     match plan.propose(survey, bench.folders, wants) {
-      :order(order) => report.add_order(survey, bench.folders, order, wants)
+      :order(order) => report.add_order(survey, bench.folders, survey, order, wants)
       :contradictions(groups) => {
         report.has_findings = true
         for group in groups { report.add_contradiction(survey, bench.folders, group) }
@@ -245,35 +245,47 @@ fn Report.add_winner(edit self, label: Str, survey: Survey, name: Str, folders: 
   @add_row(if started.ending.is_failure() { "  fails" } else { "  note" }, remark)
 }
 
-fn Report.add_order(edit self, survey: Survey, current: [Text], order: [Text], wants: [Want]) {
-  proved require every want in wants { plan.is_surveyed(survey, want) }
+fn Report.add_order(
+  edit self,
+  before: Survey,
+  current: [Text],
+  after: Survey,
+  order: [Text],
+  wants: [Want],
+) {
+  proved require every want in wants { plan.is_surveyed(before, want) }
+  proved require have_same_commands(before, after)
 
   @text.add(if order == current { "  keep" } else { "  use" })
   @text.add(" PATH={quote(order.join(":"))}\n")
 
   for name in Set.of(wants.map(want => Text(want.command))) {
-    @add_change("wanted", survey, name, current, order)
+    @add_change("wanted", name, before, current, after, order)
   }
 
-  for name in outcome.side_effects(survey, current, order, wants) {
-    @add_change("also changes", survey, name, current, order)
+  for name in outcome.side_effects(before, current, after, order, wants) {
+    @add_change("also changes", name, before, current, after, order)
   }
 }
 
 fn Report.add_change(
   edit self,
   label: Str,
-  survey: Survey,
   name: Str,
+  before: Survey,
   current: [Text],
+  after: Survey,
   order: [Text],
 ) {
-  proved require survey.commands.has(name)
+  proved require before.commands.has(name) and after.commands.has(name)
 
   @text.add("  {label} {quote(name)}\n")
-  if outcome.differs(survey, current, order, name) { @add_winner("was", survey, name, current) }
-  @add_winner("wins", survey, name, order)
-  if outcome.of(survey, order, name).is_broken() { @has_findings = true }
+  if outcome.differs(before, current, after, order, name) {
+    @add_winner("was", before, name, current)
+  }
+
+  @add_winner("wins", after, name, order)
+  if outcome.of(after, order, name).is_broken() { @has_findings = true }
 }
 
 fn Report.add_contradiction(edit self, survey: Survey, folders: [Text], group: [Want]) {

@@ -77,6 +77,10 @@ pub spec fn covers(commands: Map<Text, Copies>, paths: Map<Text, Entry>, lead: L
   }
 }
 
+pub spec fn have_same_commands(one: Survey, other: Survey) -> Bool {
+  every name: Text { one.commands.has(name) == other.commands.has(name) }
+}
+
 pub fn Survey.new(
   take folders: Map<Text, FolderState>,
   take commands: Map<Text, Copies>,
