@@ -21,6 +21,9 @@ type Sighting = folder(Position) | file(Text) | link(path: Text) | pin(text: Tex
 // Whether the path leads through one of this folder's links, even to nothing.
 pub fn PinFolder.has_link_on(self, path: Str) -> Bool { @walk(path, follow: true).follows_pin }
 
+// Whether the path will lead to this folder itself.
+pub fn PinFolder.is_at(self, path: Str) -> Bool { @walk(path, follow: true).end is :pin_folder }
+
 // With no `pins`, this is about today's disk. `follow` is whether to follow a link at the end.
 fn locate(path: Str, pins: PinFolder?, follow: Bool) -> Place {
   route = (pins else return :same_as(path)).walk(path, follow)

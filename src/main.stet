@@ -6,7 +6,7 @@ import io
 import system
 import ./disk { PinFolder, UnfitFolder }
 import ./lab { BadLine, Bench, CommandName, Lab, Want }
-import ./pinning
+import ./pinning { Proposal }
 import ./quoting { quote }
 import ./report { Report }
 import ./scan
@@ -96,22 +96,32 @@ fn run(options: Options) -> Report {
 }
 
 fn pin(chosen: Lab, path: Str) -> Report {
-  if chosen.wants.is_empty() { fail Refusal.no_wants }
+  Lab { benches, wants } = chosen
+  if wants.is_empty() { fail Refusal.no_wants }
   present = disk.read_pin_folder(path)
-  for want in chosen.wants {
+  for want in wants {
     if present.has_link_on(want.path) { fail Refusal.wants_a_pin(want, path) }
   }
 
-  today = take_survey(chosen.benches, scan.leads_of(chosen.wants))
-  problems = pinning.problems(today, chosen.wants)
+  asked = scan.leads_of(wants)
+  today = take_survey(benches, asked)
+  problems = pinning.problems(today, wants)
   if not problems.is_empty() { return report.pin_problems(today, path, problems) }
 
   var planned = PinFolder { ..present, links: Map() }
-  for name, want in pinning.first_wants(chosen.wants) {
-    planned.links[name] = disk.absolute(want.path)
-  }
+  for name, want in pinning.first_wants(wants) { planned.links[name] = disk.absolute(want.path) }
+  proposals = benches.map(bench => {
+    own = bench.folders.find_where(folder => planned.is_at(folder))
+    Proposal { bench, order: pinning.search_list(path, bench.folders, own) }
+  })
 
-  report.pins(path, pinning.steps(present.links, planned.links))
+  current = benches.flat_map(bench => bench.folders)
+  proposed = proposals.flat_map(proposal => proposal.order)
+  (before, after) = scan.before_and_after(today, current, asked, proposed, planned)
+  unreached = pinning.unreached(before, after, proposals, wants)
+  if not unreached.is_empty() { return report.pin_problems(before, path, unreached) }
+
+  report.pins(path, pinning.steps(present.links, planned.links), before, after, proposals, wants)
 }
 
 fn describe(folder: UnfitFolder) -> Text {

@@ -400,6 +400,149 @@ test "a link has the wanted path as it's written, after the working folder" with
   })
 }
 
+// Like `expect_output`, for a run that has warnings too.
+fn expect_report(arguments: Str, exit_code: Int, lines: Str) {
+  result = run_command(arguments)
+  expect (result.exit_code, result.stdout) == (exit_code, "{lines}\n")
+}
+
+test "pin puts its folder first, and a wanted file needn't be on any bench" with scenarios {
+  with_lab("bench a gen1\nwant ld /usr/bin/false\nwant cc /usr/bin/true", () => {
+    for path in ["/usr/bin/true", "/usr/bin/false"] { make_program(path) }
+    make_file("gen1/cc", "not executable\n", mode: 0o644)
+    expect_report("pin lab pins", 0, """
+      folder pins
+        link cc -> /usr/bin/true
+        link ld -> /usr/bin/false
+      bench a
+        use PATH=pins:gen1
+        wanted ld
+          not found
+          wins     pins/ld -> /usr/bin/false
+        wanted cc
+          not found
+          wins     pins/cc -> /usr/bin/true
+      """)
+    expect not io.exists("pins")
+  })
+}
+
+test "the first entry that will lead to the folder moves to the front" with scenarios {
+  lab_text = """
+    bench a /gen2:/pins/:/gen1
+    bench b /pins:/gen1
+    bench c /gen1
+    bench d /gen1:/alias:/pins
+    want cc /gen1/cc
+    """
+
+  with_lab(lab_text, () => {
+    make_link("/alias", "pins")
+    expect_report("pin lab /pins -b a -b b -b d", 0, """
+      folder /pins
+        link cc -> /gen1/cc
+      bench a
+        use PATH=/pins/:/gen2:/gen1
+        wanted cc
+          was      /gen2/cc -> /gen2/cc-2
+          wins     /pins/cc -> /gen1/cc
+      bench b
+        keep PATH=/pins:/gen1
+        wanted cc
+          wins     /pins/cc -> /gen1/cc
+      bench d
+        use PATH=/alias:/gen1:/pins
+        wanted cc
+          wins     /alias/cc -> /gen1/cc
+      """)
+  })
+}
+
+test "pin quotes its folder, and takes two paths to one file as one want" with scenarios {
+  with_lab("bench a /gen3\nwant cc /gen1/../gen1/cc\nwant cc /gen1/cc", () => {
+    expect_report("pin lab 'my pins'", 0, """
+      folder 'my pins'
+        link cc -> /gen1/../gen1/cc
+      bench a
+        use PATH='my pins:/gen3'
+        wanted cc
+          not found
+          wins     'my pins/cc' -> /gen1/cc
+      """)
+  })
+}
+
+test "pin shows each command that the new links change, however it meets them" with scenarios {
+  with_lab("bench a /tools:/pins\nwant py /gen2/ld", () => {
+    make_program("/bin/env")
+    make_link("/pins/py", "/gen1/cc")
+    make_link("/pins/old", "/gen1/flash")
+    make_link("/tools/python", "../pins/py")
+    make_file("/tools/by_env", "#!/bin/env py\n")
+    make_file("/tools/by_old", "#!/pins/old\n")
+    make_file("/tools/direct", "#!/gen1/cc\n")
+    expect_output("pin lab /pins", 1, """
+      folder /pins
+        remove old
+        relink py -> /gen2/ld
+      bench a
+        use PATH=/pins:/tools
+        wanted py
+          was      /pins/py -> /gen1/cc
+          wins     /pins/py -> /gen2/ld
+        also changes by_env
+          was      /tools/by_env
+            via    /bin/env
+            via    /pins/py -> /gen1/cc
+          wins     /tools/by_env
+            via    /bin/env
+            via    /pins/py -> /gen2/ld
+        also changes by_old
+          was      /tools/by_old
+            via    /pins/old -> /gen1/flash
+          wins     /tools/by_old
+            via    /pins/old
+            fails  /pins/old: no such file
+        also changes old
+          was      /pins/old -> /gen1/flash
+          not found
+        also changes python
+          was      /tools/python -> /pins/py -> /gen1/cc
+          wins     /tools/python -> /pins/py -> /gen2/ld
+      """)
+  })
+}
+
+test "a command that only the new folder uncovers is looked for on today's disk too"
+    with scenarios {
+  with_lab("bench a /blind:/pins/../gen1\nwant cc /gen1/cc", () => {
+    make_program("/blind/flash")
+    file_details.chmod("/blind", 0o100)
+    expect_report("pin lab /pins", 0, """
+      folder /pins
+        link cc -> /gen1/cc
+      bench a
+        use PATH=/pins:/blind:/pins/../gen1
+        wanted cc
+          not found
+          wins     /pins/cc -> /gen1/cc
+      """)
+  })
+}
+
+test "a want can't be pinned if its link would be one more than Linux follows" with scenarios {
+  with_lab("bench a /gen1\nwant cc /chain/39\nwant ld /chain/40", () => {
+    make_program("/chain/0")
+    for depth in 1..=40 { make_link("/chain/{depth}", "{depth - 1}") }
+    expect_output("pin lab /pins", 1, """
+      folder /pins
+        this want can't be met
+          line 3: want ld /chain/40
+            a link in this folder wouldn't reach that file
+      """)
+  })
+}
+
 test "pin shows the wants that can't be pinned, in place of all else" with scenarios {
   lab_text = """
     bench a /gen1

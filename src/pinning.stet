@@ -1,17 +1,21 @@
 // Plans a folder that holds a link to each wanted copy.
 import system
 import ./disk
-import ./lab { Want }
+import ./lab { Bench, Want }
 import ./survey { FileId, Survey }
 
 // What becomes of one name in the folder. Each text is the one that the link is to have.
 pub type Step = link(Text) | keep(Text) | relink(Text) | remove
+
+// `order` is the search list that the bench is to use.
+pub data Proposal { bench: Bench, order: List<Text> }
 
 // Why some wants can't be pinned.
 pub type Problem =
   | cannot_execute(Want)
   | bad_name(Want)  // no link can have its command's name
   | contradiction(Want, Want)
+  | out_of_reach(Want)  // its link wouldn't lead to its file
 
 // Returns the wanted file, if it can be executed.
 pub fn file_of(survey: Survey, want: Want) -> FileId? { survey.paths.get(want.path)?.executable() }
@@ -44,7 +48,8 @@ pub fn problems(survey: Survey, wants: [Want]) -> List<Problem> {
 
 fn Problem.first_line(self) -> Int {
   match self {
-    :cannot_execute(want) | :bad_name(want) | :contradiction(want, _) => want.line_number
+    :cannot_execute(want) | :bad_name(want) | :contradiction(want, _) | :out_of_reach(want) =>
+      want.line_number
   }
 }
 
@@ -64,6 +69,31 @@ pub fn first_wants(wants: [Want]) -> Map<Text, Want> {
   }
 
   firsts
+}
+
+// `own` is the position of the first entry that leads to the folder, if the bench has one.
+pub fn search_list(folder: Str, folders: [Text], own: Size?) -> List<Text> {
+  require if own is some(at) { at < folders.size }
+
+  var order = copy folders
+  first = if own is some(at) { order.remove(at) } else { Text(folder) }
+  order.insert(0, first)
+  order
+}
+
+// Returns the wants whose files wouldn't win on some bench. A link is one more step and a longer
+// path, which Linux may not follow.
+pub fn unreached(
+  before: Survey,
+  after: Survey,
+  proposals: [Proposal],
+  wants: [Want],
+) -> List<Problem> {
+  missed = wants.filter(want => proposals.any(proposal => {
+    after.commands.get(want.command)?.winning_file(proposal.order) != file_of(before, want)
+  }))
+
+  missed.map(want => Problem.out_of_reach(want))
 }
 
 // `present` and `planned` have each link's text, by its name. The steps are in order of name.

@@ -2,7 +2,7 @@
 import ./lab { Bench, Want }
 import ./launch
 import ./outcome
-import ./pinning { Problem, Step }
+import ./pinning { Problem, Proposal, Step }
 import ./plan
 import ./quoting { quote }
 import ./survey { Copies, Entry, FolderState, Survey, have_same_commands }
@@ -101,8 +101,17 @@ pub fn orders(survey: Survey, benches: [Bench], wants: [Want]) -> Report {
   report
 }
 
-// Shows what becomes of each name in a folder of links.
-pub fn pins(folder: Str, steps: [(Text, Step)]) -> Report {
+// Shows what becomes of each name in a folder of links, and all that it changes on each bench.
+pub fn pins(
+  folder: Str,
+  steps: [(Text, Step)],
+  before: Survey,
+  after: Survey,
+  proposals: [Proposal],
+  wants: [Want],
+) -> Report {
+  proved require every want in wants { plan.is_surveyed(before, want) }
+  proved require have_same_commands(before, after)
   claim terminates
 
   var report = Report { text: "folder {quote(folder)}\n" }
@@ -113,6 +122,11 @@ pub fn pins(folder: Str, steps: [(Text, Step)]) -> Report {
       :relink(text) => "  relink {quote(name)} -> {quote(text)}\n"
       :remove => "  remove {quote(name)}\n"
     })
+  }
+
+  for proposal in proposals {
+    report.add_heading(proposal.bench)
+    report.add_order(before, proposal.bench.folders, after, proposal.order, wants)
   }
 
   report
@@ -127,6 +141,8 @@ pub fn pin_problems(survey: Survey, folder: Str, problems: [Problem]) -> Report 
     match problem {
       :cannot_execute(want) => report.add_unmet(want, route_and_defect(survey.paths[want.path]))
       :bad_name(want) => report.add_unmet(want, "no link can have that name")
+      :out_of_reach(want) =>
+        report.add_unmet(want, "a link in this folder wouldn't reach that file")
       :contradiction(one, other) => {
         report.text.add("  these wants contradict each other\n")
         report.add_want(one)

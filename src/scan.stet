@@ -4,7 +4,7 @@ import ./header { Header }
 import ./lab { Want }
 import ./survey {
   Copies, Entry, FileId, FolderState, Lead, Survey, covers, has_header, has_headers,
-  has_interpreters,
+  has_interpreters, have_same_commands,
 }
 
 pub fn leads_of(wants: [Want]) -> List<Lead> {
@@ -60,6 +60,34 @@ pub fn survey(folders: [Text], asked: [Lead], pins: PinFolder? = none) -> Survey
   }
 
   Survey(states, commands, paths, headers)
+}
+
+// `today` is a survey of `folders`. Returns one like it, and one of `proposed` once `pins` is made.
+// Each is asked about the commands that the other finds, which a folder may have without a listing.
+pub fn before_and_after(
+  take today: Survey,
+  folders: [Text],
+  asked: [Lead],
+  proposed: [Text],
+  pins: PinFolder,
+) -> (Survey, Survey) {
+  proved require every lead in asked { covers(today.commands, today.paths, lead) }
+  claim if succeeds {
+    have_same_commands(result.0, result.1)
+      and every lead in asked { covers(result.0.commands, result.0.paths, lead) }
+  }
+
+  loop {
+    after = survey(proposed, commands_of(today), pins)
+    if after.commands.all((name, _) => today.commands.has(name)) { return (today, after) }
+    today = survey(folders, asked + commands_of(after))
+  }
+}
+
+fn commands_of(found: Survey) -> List<Lead> {
+  claim every name, _ in found.commands { result.has(:command(name)) }
+
+  found.commands.keys().map(name => Lead.command(name))
 }
 
 fn look_up(name: Str, folders: [Text], pins: PinFolder?) -> Copies {
