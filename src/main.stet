@@ -121,6 +121,10 @@ fn pin(chosen: Lab, path: Str) -> Report {
   unreached = pinning.unreached(before, after, proposals, wants)
   if not unreached.is_empty() { return report.pin_problems(before, path, unreached) }
 
+  warn(report.pin_warnings(today, after))
+  pinned = proposals.map(proposal => Bench { ..proposal.bench, folders: proposal.order })
+  unknown = report.comparison_warnings(before, benches) + report.comparison_warnings(after, pinned)
+  warn(Set.of(unknown).keys())
   report.pins(path, pinning.steps(present.links, planned.links), before, after, proposals, wants)
 }
 

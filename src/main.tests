@@ -1,7 +1,7 @@
 // These tests run the real main on a simulated machine.
 import file_details
 import server/scenarios { CommandResult, run_command, start_command }
-import ./fixtures { make_file, make_link, make_program }
+import ./fixtures { elf_file, make_file, make_link, make_program }
 
 const two_benches = """
   bench old /gen1:/gen2:/current
@@ -540,6 +540,45 @@ test "a want can't be pinned if its link would be one more than Linux follows" w
           line 3: want ld /chain/40
             a link in this folder wouldn't reach that file
       """)
+  })
+}
+
+test "pin warns of today's disk, and of what its links will bring about" with scenarios {
+  with_lab("bench a /gone:pins/gen:/tools\nwant sign /new/sign\nwant ld.so /gen2/ld", () => {
+    make_program("/bin/env")
+    make_link("pins/gen", "/gen1")
+    make_link("pins/ld.so", "/gen1/cc")
+    make_file("/tools/gdb", elf_file("pins/ld.so"))
+    make_file("/tools/murky", "#!/bin/env -i\n")
+    make_file("/new/sign", "#!/bin/env -i\n")
+    make_file("/shut/ld", "")
+    make_link("/tools/ld", "/shut/ld")
+    file_details.chmod("/shut", 0o600)
+
+    result = run_command("pin lab pins")
+    expect result.exit_code == 0
+    expect result.stderr.replace("whichtool: warning: ", "") == """
+      /gone doesn't exist
+      pins/gen is relative, so what it holds depends on the working folder
+      /tools/ld -> /shut/ld is in a folder that can't be entered
+      pins is relative, so what it holds depends on the working folder
+      once the links are made, pins/gen doesn't exist
+      once the links are made, the loader pins/ld.so is another file, for every program that names it
+      what murky loads isn't fully known, so a difference may be missed
+      what sign loads isn't fully known, so a difference may be missed
+
+      """
+  })
+}
+
+test "pin warns of a link that will lead into a folder that can't be entered" with scenarios {
+  with_lab("bench a /gen1\nwant cc /gen1/cc", () => {
+    make_program("/shut/ld")
+    make_link("/gen1/ld", "/pins/../shut/ld")
+    file_details.chmod("/shut", 0o600)
+    expect run_command("pin lab /pins").stderr
+      == "whichtool: warning: once the links are made, "
+        + "/gen1/ld -> /shut/ld is in a folder that can't be entered\n"
   })
 }
 

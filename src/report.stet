@@ -158,10 +158,7 @@ pub fn pin_problems(survey: Survey, folder: Str, problems: [Problem]) -> Report 
 pub fn folder_warnings(survey: Survey) -> List<Text> {
   var warnings = List<Text>()
   for folder, state in survey.folders {
-    if not folder.starts_with("/") {
-      warnings.push("{quote(folder)} is relative, so what it holds depends on the working folder")
-    }
-
+    if relative_warning(folder) is some(warning) { warnings.push(warning) }
     if folder_problem(state) is some(problem) { warnings.push("{quote(folder)} {problem}") }
   }
 
@@ -189,6 +186,46 @@ pub fn comparison_warnings(survey: Survey, benches: [Bench]) -> List<Text> {
   }
 
   warnings
+}
+
+// Returns the warnings that the disk will deserve once it's pinned, and doesn't today.
+pub fn pin_warnings(today: Survey, after: Survey) -> List<Text> {
+  var coming = List<Text>()
+  for folder, state in after.folders {
+    if state != today.folders.get(folder) and folder_problem(state) is some(problem) {
+      coming.push("{quote(folder)} {problem}")
+    }
+  }
+
+  known = Set.of(file_warnings(today))
+  coming.extend(file_warnings(after).filter(warning => not known.has(warning)))
+  for loader in replaced_loaders(today, after) {
+    coming.push("the loader {quote(loader)} is another file, for every program that names it")
+  }
+
+  added = after.folders.keys().filter(folder => not today.folders.has(folder))
+  added.filter_map(folder => relative_warning(folder))
+    + coming.map(warning => "once the links are made, {warning}")
+}
+
+// A loader that works has no row in a report, so a change to it wouldn't show there.
+fn replaced_loaders(today: Survey, after: Survey) -> Set<Text> {
+  var replaced = Set<Text>()
+  for _, header in after.headers {
+    :program(some(loader)) = header else continue
+    if today.paths.get(loader)?.executable() is some(was)
+        and after.paths[loader].executable() is some(file)
+        and file != was {
+      replaced.add(loader)
+    }
+  }
+
+  replaced
+}
+
+fn relative_warning(folder: Str) -> Text? {
+  if folder.starts_with("/") { return none }
+  "{quote(folder)} is relative, so what it holds depends on the working folder"
 }
 
 table folder_problem(state: FolderState) -> Str? {
