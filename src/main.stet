@@ -10,6 +10,7 @@ import ./pinning { Proposal }
 import ./quoting { quote }
 import ./report { Report }
 import ./scan
+import ./script
 import ./survey { Lead, Survey, covers }
 
 // No program that's found is ever run, and nothing on the disk is changed.
@@ -28,7 +29,12 @@ type Action =
   | hidden(lab: cli.FileOrDash)  // show the commands whose winner hides a different file
   | diff(lab: cli.FileOrDash)  // show the commands that differ between benches
   | order(lab: cli.FileOrDash)  // propose an order of folders that gives the wanted copies
-  | pin(lab: cli.FileOrDash, folder: Text)  // propose a folder of links to the wanted copies
+  // propose a folder of links to the wanted copies
+  | pin(lab: cli.FileOrDash, folder: Text, PinOptions)
+
+data PinOptions {
+  script: Bool,  // print a bash script that makes the folder, in place of the report
+}
 
 Options is cli.Cli { benches as "-b --bench NAME", action as "COMMAND" }
 
@@ -91,11 +97,11 @@ fn run(options: Options) -> Report {
       warn(report.comparison_warnings(found, benches))
       report.orders(found, benches, wants)
     }
-    :pin(file, folder) => pin(read_lab(file, options.benches), folder)
+    :pin(file, folder, pin_options) => pin(read_lab(file, options.benches), folder, pin_options)
   }
 }
 
-fn pin(chosen: Lab, path: Str) -> Report {
+fn pin(chosen: Lab, path: Str, options: PinOptions) -> Report {
   Lab { benches, wants } = chosen
   if wants.is_empty() { fail Refusal.no_wants }
   present = disk.read_pin_folder(path)
@@ -106,7 +112,9 @@ fn pin(chosen: Lab, path: Str) -> Report {
   asked = scan.leads_of(wants)
   today = take_survey(benches, asked)
   problems = pinning.problems(today, wants)
-  if not problems.is_empty() { return report.pin_problems(today, path, problems) }
+  if not problems.is_empty() {
+    return unpinned(report.pin_problems(today, path, problems), options)
+  }
 
   var planned = PinFolder { ..present, links: Map() }
   for name, want in pinning.first_wants(wants) { planned.links[name] = disk.absolute(want.path) }
@@ -119,13 +127,29 @@ fn pin(chosen: Lab, path: Str) -> Report {
   proposed = proposals.flat_map(proposal => proposal.order)
   (before, after) = scan.before_and_after(today, current, asked, proposed, planned)
   unreached = pinning.unreached(before, after, proposals, wants)
-  if not unreached.is_empty() { return report.pin_problems(before, path, unreached) }
+  if not unreached.is_empty() {
+    return unpinned(report.pin_problems(before, path, unreached), options)
+  }
 
   warn(report.pin_warnings(today, after))
   pinned = proposals.map(proposal => Bench { ..proposal.bench, folders: proposal.order })
   unknown = report.comparison_warnings(before, benches) + report.comparison_warnings(after, pinned)
   warn(Set.of(unknown).keys())
-  report.pins(path, pinning.steps(present.links, planned.links), before, after, proposals, wants)
+
+  steps = pinning.steps(present.links, planned.links)
+  shown = report.pins(path, steps, before, after, proposals, wants)
+  if options.script {
+    Report { ..shown, text: script.write(planned.real_path, steps) }
+  } else {
+    shown
+  }
+}
+
+// Where a script is expected, standard output may be going to a shell.
+fn unpinned(take reasons: Report, options: PinOptions) -> Report {
+  if not options.script { return reasons }
+  io.print_error(reasons.text.trim_end())
+  Report { ..reasons, text: "" }
 }
 
 fn describe(folder: UnfitFolder) -> Text {

@@ -533,6 +533,9 @@ test "a command that only the new folder uncovers is looked for on today's disk 
 test "a want can't be pinned if its link would be one more than Linux follows" with scenarios {
   with_lab("bench a /gen1\nwant cc /chain/39\nwant ld /chain/40", () => {
     make_program("/chain/0")
+
+    // The file would win from here, but the link is still broken.
+    make_link("/gen1/ld", "/chain/0")
     for depth in 1..=40 { make_link("/chain/{depth}", "{depth - 1}") }
     expect_output("pin lab /pins", 1, """
       folder /pins
@@ -611,6 +614,42 @@ test "pin shows the wants that can't be pinned, in place of all else" with scena
     """))
 }
 
+test "pin's script goes by the folder's real path, and has the report's exit code" with scenarios {
+  with_lab("bench a /gen1\nwant '-c c' /gen1/cc\nwant sign /new/sign", () => {
+    (line, exit_code) = each(("/gen1/cc", 0), ("/pins/old", 1))
+    make_file("/new/sign", "#!{line}\n")
+    make_link("/pins/old", "/gen1/cc")
+    make_link("/alias", "pins")
+
+    result = run_command("pin lab /alias --script")
+    expect result.exit_code == exit_code and result.stdout.starts_with("#!/bin/bash\n")
+    expect result.stdout.ends_with("""
+
+      enter_folder /pins
+      put_link '-c c' /gen1/cc
+      remove_link old
+      put_link sign /new/sign
+      expect_count 2
+
+      """)
+  })
+}
+
+test "there's no script for wants that can't be pinned" with scenarios {
+  with_lab("bench a /gen1\nwant cc /gen1/cc\nwant cc /gen2/cc", () => {
+    expect run_command("pin lab pins --script") == CommandResult {
+      exit_code: 1,
+      stderr: """
+        folder pins
+          these wants contradict each other
+            line 2: want cc /gen1/cc
+            line 3: want cc /gen2/cc
+
+        """,
+    }
+  })
+}
+
 test "pin refuses a folder that isn't fit for its links, and says nothing else" with scenarios {
   unusable = "isn't a folder that can be listed and entered"
   no_parent = "can't be made, since its parent folder doesn't exist"
@@ -638,7 +677,7 @@ test "pin refuses a folder that isn't fit for its links, and says nothing else" 
     make_link("/own/self", ".")
     file_details.make_folder("/blind", 0o300)
     file_details.make_folder("/shut", 0o600)
-    expect_refusal("pin lab {folder}", "", "{folder} {reason}")
+    expect_refusal("pin lab {folder} {each("", "--script")}", "", "{folder} {reason}")
   })
 }
 

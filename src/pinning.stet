@@ -21,7 +21,8 @@ pub type Problem =
 pub fn file_of(survey: Survey, want: Want) -> FileId? { survey.paths.get(want.path)?.executable() }
 
 pub fn is_link_name(name: Str) -> Bool {
-  name != "." and name != ".." and system.raw_name_bytes(name).size <= disk.max_name_bytes
+  bytes = system.encode_file_name(name) else return false
+  name != "." and name != ".." and bytes.size <= disk.max_name_bytes
 }
 
 // Returns the problems in order of their first lines. No want is in two of them.
@@ -81,8 +82,8 @@ pub fn search_list(folder: Str, folders: [Text], own: Size?) -> List<Text> {
   order
 }
 
-// Returns the wants whose files wouldn't win on some bench. A link is one more step and a longer
-// path, which Linux may not follow.
+// Returns the wants whose links wouldn't lead to their files from some bench's first folder. A link
+// is one more step and a longer path, which Linux may not follow.
 pub fn unreached(
   before: Survey,
   after: Survey,
@@ -90,10 +91,14 @@ pub fn unreached(
   wants: [Want],
 ) -> List<Problem> {
   missed = wants.filter(want => proposals.any(proposal => {
-    after.commands.get(want.command)?.winning_file(proposal.order) != file_of(before, want)
+    pinned_file(after, proposal, want) != file_of(before, want)
   }))
 
   missed.map(want => Problem.out_of_reach(want))
+}
+
+fn pinned_file(after: Survey, proposal: Proposal, want: Want) -> FileId? {
+  (try after.commands.get(want.command)).executable_in(try proposal.order.first())
 }
 
 // `present` and `planned` have each link's text, by its name. The steps are in order of name.

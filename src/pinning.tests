@@ -18,6 +18,10 @@ test "a link's name is limited in the bytes that it has on the disk" {
   expect not is_link_name("é".repeat(128))
 }
 
+test "a name has only one spelling, so that two wants can't come to one link" {
+  expect not is_link_name(system.decode_file_name([0xc3]) + system.decode_file_name([0xa9]))
+}
+
 type Generation = a | b | c | alias_of_a | gone
 
 test "wants for one command are blamed just as order blames them" (generations: [Generation; 6]) {

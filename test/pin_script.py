@@ -1,0 +1,155 @@
+#!/usr/bin/env python3
+"""Runs the scripts that pin writes, with odd names, and on disks that have changed since."""
+import os
+import shlex
+import shutil
+import subprocess
+import tempfile
+
+BASH, TRUE = shutil.which("bash"), shutil.which("true")
+TOP = os.getcwd()
+ODD_NAMES = [
+    "-", "--", "-rf", "--help", "*", "?", "[a]", "]", "~", "!", "#", "a b", " ", "'", '"', "\\",
+    "a=b", "{a,b}", ".hidden", "...", "$HOME", "$(touch made)", "`touch made`", "; touch made",
+    "'; touch made; '", "\ntouch made\n", "\\'\ntouch made #", "\r", "\x01", "\x7f", "\x1b[2J",
+    "é", "\udce9", "\udc81\\", "\u202e", "%s", "x" * 255,
+]
+
+
+def word(text):
+    """Quotes for the lab file, where only a line break needs an escape."""
+    return "$'\\n'".join(map(shlex.quote, text.split("\n")))
+
+
+def start_lab():
+    os.chdir(tempfile.mkdtemp(dir=TOP))
+    os.makedirs("gen/sub")
+    for name in ["cc", "ld"]:
+        shutil.copy(TRUE, f"gen/{name}")
+
+
+def snapshot():
+    found = {}
+    for folder, folders, files in os.walk("."):
+        for path in (f"{folder}/{name}"[2:] for name in folders + files):
+            if os.path.islink(path):
+                found[path] = os.readlink(path)
+            elif os.path.isdir(path):
+                found[path] = None
+            else:
+                with open(path, "rb") as file:
+                    found[path] = file.read()
+    return found
+
+
+def pin(folder, wants, exit_code=0):
+    lab = "bench a gen\n" + "".join(f"want {word(n)} {word(path)}\n" for n, path in wants.items())
+    before = snapshot()
+    result = subprocess.run(
+        [os.environ["PROGRAM"], "pin", "--script", "--", "-", folder],
+        input=os.fsencode(lab), capture_output=True)
+    assert result.returncode == exit_code and snapshot() == before, (folder, wants, result)
+    return result.stdout
+
+
+def succeeds(script, **variables):
+    result = subprocess.run([BASH], input=script, cwd="gen/sub", env=variables, capture_output=True)
+    assert not result.stdout and bool(result.stderr) == bool(result.returncode), result
+    return result.returncode == 0
+
+
+def check_made(folder, wants, **variables):
+    """The script makes the folder and its links, and nothing else, however often it's run."""
+    script = pin(folder, wants)
+    expected = {
+        path: held for path, held in snapshot().items() if os.path.dirname(path) != folder}
+    expected[folder] = None
+    expected |= {f"{folder}/{name}": f"{os.getcwd()}/{path}" for name, path in wants.items()}
+    for _ in range(2):
+        assert succeeds(script, **variables) and snapshot() == expected, (folder, wants)
+
+
+def check_odd_names():
+    start_lab()
+    for name in ODD_NAMES:
+        shutil.copy(TRUE, f"gen/{name}")
+    check_made("pins", {name: f"gen/{name}" for name in ODD_NAMES}, LC_ALL="C.UTF-8")
+    check_made("pins", {name: "gen/cc" for name in ODD_NAMES})
+    check_made("pins", {"cc": "gen/cc"})
+
+    for name in ODD_NAMES:
+        start_lab()
+        check_made(name, {"cc": "gen/cc"})
+        os.rename(os.getcwd(), f"{TOP}/{name}")
+        check_made(name, {"ld": "gen/ld"})
+
+
+def check_what_cannot_be_linked():
+    start_lab()
+    for name in [".", "..", "x" * 256]:
+        assert not pin("pins", {name: "gen/cc"}, exit_code=1)
+
+    # Linux can follow this path, but it's too long for a link once the working folder is before it.
+    assert not pin("pins", {"cc": "gen" + "/" * 4080 + "cc"}, exit_code=1)
+
+
+def check_old_links():
+    """A link to a folder is replaced and not entered, and one that's right is left as it is."""
+    start_lab()
+    os.mkdir("pins")
+    for name, text in {"cc": "../gen", "old": "../gen", "dead": "gone", "as": "as"}.items():
+        os.symlink(text, f"pins/{name}")
+    os.symlink(f"{os.getcwd()}/gen/ld\n", "pins/nm")
+    os.symlink(f"{os.getcwd()}/gen/ld", "pins/ld")
+    kept = os.lstat("pins/ld").st_ino
+    check_made("pins", {"as": "gen/cc", "cc": "gen/cc", "ld": "gen/ld", "nm": "gen/ld"})
+    assert os.lstat("pins/ld").st_ino == kept
+
+
+def check_pinned_programs_are_not_run():
+    start_lab()
+    with open("gen/trap", "w") as file:
+        file.write("#!/bin/sh\n: > made\n")
+    os.chmod("gen/trap", 0o755)
+    wants = dict.fromkeys(["ln", "mkdir", "readlink", "rm", "zz"], "gen/trap")
+    search_list = f"{os.getcwd()}/pins:.:{os.environ['PATH']}"
+    check_made("pins", wants, PATH=search_list)
+    del wants["zz"]
+    check_made("pins", wants, PATH=search_list)
+
+
+def make_file(path):
+    with open(path, "w") as file:
+        file.write("keep me\n")
+
+
+def check_newcomers():
+    """Whatever has appeared since is left alone, and the script stops there."""
+    for make in [make_file, os.mkdir, lambda path: os.link("gen/cc", path)]:
+        for name in ["keep", "link", "relink", "remove", "stranger", ".stranger"]:
+            start_lab()
+            check_made("pins", {"keep": "gen/cc", "relink": "gen/ld", "remove": "gen/ld"})
+            script = pin("pins", dict.fromkeys(["keep", "link", "relink", "zz"], "gen/cc"))
+            if os.path.islink(f"pins/{name}"):
+                os.remove(f"pins/{name}")
+            make(f"pins/{name}")
+
+            before = {path: held for path, held in snapshot().items() if type(held) is not str}
+            assert not succeeds(script), name
+            after = {path: held for path, held in snapshot().items() if type(held) is not str}
+            assert after == before and not os.path.isdir(f"pins/{name}/{name}"), name
+            assert os.path.islink("pins/zz") == name.endswith("stranger"), name
+
+    for make in [make_file, *(lambda path, to=to: os.symlink(to, path) for to in ["gen", "gone"])]:
+        start_lab()
+        script = pin("pins", {"as": "gen/cc"})
+        make("pins")
+        before = snapshot()
+        assert not succeeds(script) and snapshot() == before
+
+
+check_odd_names()
+check_what_cannot_be_linked()
+check_old_links()
+check_pinned_programs_are_not_run()
+check_newcomers()
