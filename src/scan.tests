@@ -182,6 +182,21 @@ test "a survey that foresees a folder of links is the one that's taken once it's
   expect comparable(foreseen) == comparable(real)
 }
 
+test "whichever call fails, a survey that foresees links fails too or loses nothing" {
+  make_program("/real/py-3")
+  make_link("/pins/old", "/real/py-3")
+  make_link("/a/py", "../pins/py")
+  make_file("/a/cc", "#!/pins/old\n")
+  links = Map.of_pairs([(Text("py"), Text("/real/py-3"))])
+  planned = PinFolder { ..disk.read_pin_folder("/pins"), links }
+  folders: List<Text> = ["/pins", "/a"]
+  whole = survey(folders, [], planned)
+
+  found = simulate(() => survey(folders, [], planned)) catch _ { return }
+  expect found.folders == whole.folders and found.commands == whole.commands
+  expect found.paths == whole.paths and found.headers == whole.headers
+}
+
 // Leaves out the inodes of folders, since a new one's can't be foreseen.
 fn comparable(found: Survey) -> Set<Entry> {
   entries = found.commands.values().flat_map(copies => copies.by_folder.values())

@@ -161,6 +161,14 @@ def check_files_that_cannot_be_read():
         """, warnings)
 
 
+def check_folders_that_cannot_be_pinned():
+    lab = f"bench a open\nwant cc {TRUE}"
+    for folder in ["blind", "shut", "names_only", "shut/pins"]:
+        result = run([os.environ["PROGRAM"], "pin", "-", folder], input=lab)
+        reason = f"whichtool: {folder} isn't a folder that can be listed and entered\n"
+        assert (result.returncode, result.stdout, result.stderr) == (2, "", reason), result
+
+
 def check_that_nothing_is_lost_in_silence():
     """Takes each right away from each part of a lab. A report that changes has to say why."""
     for folder in "bin1 bin2 scripts store1 store2 store3 system".split():
@@ -180,7 +188,8 @@ def check_that_nothing_is_lost_in_silence():
         bench b '{top}/scripts:{top}/bin2:{top}/bin1'
         want cc '{top}/bin2/cc'
         """
-    for command, *names in [["which"], ["which", "sign"], ["hidden"], ["diff"], ["order"]]:
+    pin = ["pin", f"{top}/pins"]
+    for command, *names in [["which"], ["which", "sign"], ["hidden"], ["diff"], ["order"], pin]:
         arguments = [os.environ["PROGRAM"], command, "-", *names]
         whole = run(arguments, input=lab)
         assert whole.returncode in (0, 1) and not whole.stderr, whole
@@ -219,6 +228,7 @@ def main():
         check_files_behind_such_a_folder()
         check_a_folder_that_cannot_be_listed()
         check_files_that_cannot_be_read()
+        check_folders_that_cannot_be_pinned()
         check_that_nothing_is_lost_in_silence()
     finally:
         for path in modes:

@@ -28,11 +28,11 @@ orders = [rng.sample(folders, 60) for _ in range(20)]
 benches = "".join(f"bench b{n} '{':'.join(order)}'\n" for n, order in enumerate(orders))
 
 
-def inspect(command, wants, exit_code):
+def inspect(command, wants, exit_code, *operands):
     lab = benches + "".join(f"want {name} '{folder}/{name}'\n" for name, folder in wants.items())
     start = time.monotonic()
     result = subprocess.run(
-        [os.environ["PROGRAM"], command, "-"], input=lab, text=True, capture_output=True)
+        [os.environ["PROGRAM"], command, "-", *operands], input=lab, text=True, capture_output=True)
     print(f"{command} with {len(wants)} wants: {time.monotonic() - start:.1f} s")
     assert (result.returncode, result.stderr) == (exit_code, ""), result.stderr
     return result.stdout
@@ -58,3 +58,10 @@ for line in lines:
 
 clashing = {name: holders[name][0] for name in list(holders)[:300]}
 assert "contradict" in inspect("order", clashing, 1)
+
+# No order gives these, but links do.
+everything = {name: places[0] for name, places in holders.items()}
+report = inspect("pin", everything, 0, os.path.abspath("pins"))
+assert report.count("\n  link ") == len(holders) and report.count("    wins ") == 20 * len(holders)
+assert report.count("    was ") == sum(
+    min(places, key=order.index) != places[0] for places in holders.values() for order in orders)

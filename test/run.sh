@@ -48,6 +48,19 @@ bench a
     hidden   /other/cc
 END
 
+echo "want cc '$top/other/cc'" >> lab
+expect 0 pin lab "$top/pins" <<'END'
+folder /pins
+  link cc -> /other/cc
+bench a
+  use PATH=/pins:/broken:/plain:/pipe:/folder:/real:/hard:/other
+  wanted cc
+    was      /real/cc
+      via    /sh
+    wins     /pins/cc -> /other/cc
+      via    /sh
+END
+
 [ ! -e was-run ] || { echo "a program that was found has been run"; exit 1; }
 
 # A report that couldn't be written isn't passed off as complete.

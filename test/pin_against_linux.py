@@ -1,0 +1,149 @@
+#!/usr/bin/env python3
+"""Pins random labs, and compares the report with what happens before and after the script is run.
+
+Each tool prints its own path and its arguments, so running a command shows the files that it loads.
+"""
+import os
+import random
+import re
+import shlex
+import shutil
+import subprocess
+import sys
+
+PROGRAM = os.environ["PROGRAM"]
+BASH, ENV, SH = shutil.which("bash"), shutil.which("env"), shutil.which("sh")
+TOP = os.getcwd()
+NAMES = ["cc", "ld", "py", "tcl"]  # Each is only a script for a later one, so that all of them end.
+GENERATIONS = ["gen1", "gen2", "gen3"]
+WAYS_TO_PINS = ["pins", "pins/", "./pins", "alias", "gen1/../pins"]
+WAYS_THROUGH_PINS = ["pins/../gen1", "pins/gen", "pins/self", "alias/../gen2"]
+FOLDERS = GENERATIONS * 2 + WAYS_TO_PINS + WAYS_THROUGH_PINS
+
+
+def write_tool(path, interpreter, mode=0o755):
+    with open(path, "w") as file:
+        file.write(f"#!{interpreter}\necho {path} $#\n")
+    os.chmod(path, mode)
+
+
+def make_lab(rng):
+    def somewhere(name):
+        return f"{rng.choice(['', os.getcwd() + '/'])}{rng.choice(FOLDERS)}/{name}"
+
+    def link_text(name):
+        return os.path.join("..", somewhere(name))
+
+    os.symlink("pins", "alias")
+    for folder in GENERATIONS:
+        os.mkdir(folder)
+        for at, name in enumerate(NAMES):
+            path, later = f"{folder}/{name}", NAMES[at + 1:]
+            kind = rng.choice(["plain"] * 3 + ["script"] * 3 + ["link"] * 2 + ["dud", "none"])
+            if kind == "script" and later:
+                sought = rng.choice(later)
+                write_tool(path, rng.choice([somewhere(sought), f"{ENV} {sought}"]))
+            elif kind == "link":
+                os.symlink(link_text(rng.choice(NAMES[at:])), path)
+            elif kind != "none":
+                write_tool(path, SH, 0o644 if kind == "dud" else 0o755)
+
+    if rng.random() < 0.6:
+        os.mkdir("pins")
+        os.symlink(f"../{rng.choice(GENERATIONS)}", "pins/gen")
+        os.symlink(".", "pins/self")
+        for name in rng.sample(NAMES, rng.randint(0, 4)):
+            os.symlink(link_text(name), f"pins/{name}")
+
+
+def inspect(lab, *arguments):
+    return subprocess.run([PROGRAM, *arguments], input=lab, text=True, capture_output=True)
+
+
+def sections(report, indent):
+    _, *parts = re.split(rf"^{indent}(\S.*)\n", report, flags=re.MULTILINE)
+    return dict(zip(parts[::2], parts[1::2]))
+
+
+def inode(path):
+    return os.stat(path).st_ino if shutil.which(path) else None
+
+
+def observe(search_list):
+    """Returns each command's rows from `which`, the files in those, and what it really prints."""
+    report = inspect(f"bench b {search_list}\n", "which", "-", *NAMES).stdout
+    seen = {}
+    for name, rows in sections(report, "  ").items():
+        rows = re.sub(r"^    (hidden|same|skipped) .*\n", "", rows, flags=re.MULTILINE)
+        files = list(map(inode, re.findall(r"^ +(?:wins|via) +(\S+)", rows, re.MULTILINE)))
+        printed = subprocess.run(
+            [BASH, "--norc", "-c", name], env={"PATH": search_list}, text=True,
+            stdin=subprocess.DEVNULL, capture_output=True).stdout
+        seen[name] = (rows, files, printed)
+    return seen
+
+
+def needs_old_links(path):
+    """Whether a path that leads to a file would be broken if the folder were emptied."""
+    if not os.path.exists("pins"):
+        return False
+    os.rename("pins", "aside")
+    os.mkdir("pins")
+    is_broken = not os.path.exists(path)
+    os.rmdir("pins")
+    os.rename("aside", "pins")
+    return is_broken
+
+
+def check_pin(rng):
+    folder = rng.choice(WAYS_TO_PINS if os.path.exists("pins") else ["pins", "pins/", "./pins"])
+    folders = list(dict.fromkeys(rng.sample(FOLDERS, rng.randint(1, 5))))
+    copies = [(name, f"{gen}/{name}") for gen in GENERATIONS for name in NAMES]
+    copies = [(name, path) for name, path in copies if inode(path)]
+    wants = dict(rng.sample(copies, min(len(copies), rng.randint(1, 2))))
+    lab = f"bench b {':'.join(folders)}\n" + "".join(f"want {n} {p}\n" for n, p in wants.items())
+
+    result = inspect(lab, "pin", "-", folder)
+    if not wants or any(map(needs_old_links, wants.values())):
+        assert (result.returncode, result.stdout) == (2, ""), result
+        return
+
+    shown = sections(sections(result.stdout, "")["bench b"], "  ")
+    search_list = shlex.split(next(iter(shown)))[1].removeprefix("PATH=")
+    before = observe(":".join(folders))
+    script = inspect(lab, "pin", "-", folder, "--script")
+    assert script.returncode == result.returncode, script
+    subprocess.run([BASH], input=script.stdout, text=True, cwd="/", check=True)
+    after = observe(search_list)
+
+    own = [entry for entry in folders if os.path.isdir(entry) and os.path.samefile(entry, "pins")]
+    first = own[0] if own else folder
+    rest = [entry for entry in folders if entry != first]
+    assert search_list.split(":") == [first, *rest], result
+    assert sorted(os.listdir("pins")) == sorted(wants), result
+    for name, path in wants.items():
+        assert os.path.samefile(shutil.which(name, path=search_list), path), result
+
+    fails = False
+    for name in NAMES:
+        (old_rows, *was), (new_rows, *now) = before[name], after[name]
+        rows = shown.get(f"{'wanted' if name in wants else 'also changes'} {name}")
+        if was != now:
+            assert rows == old_rows.replace("    wins ", "    was  ") + new_rows, (name, result)
+        else:
+            assert rows == (new_rows if name in wants else None), (name, result)
+        fails |= "  fails  " in (rows or "")[-len(new_rows):]
+    assert result.returncode == fails, result
+
+    # There's nothing left to do.
+    again = inspect(lab.replace(":".join(folders), search_list, 1), "pin", "-", folder).stdout
+    assert not re.search("^ +(link|relink|remove|use|was|also) ", again, re.MULTILINE), again
+
+
+for seed in range(int(sys.argv[1]) if len(sys.argv) > 1 else 200):
+    print("seed", seed)
+    os.mkdir(f"{TOP}/lab{seed}")
+    os.chdir(f"{TOP}/lab{seed}")
+    rng = random.Random(seed)
+    make_lab(rng)
+    check_pin(rng)
