@@ -26,6 +26,8 @@ pub fn PinFolder.is_at(self, path: Str) -> Bool { @walk(path, follow: true).end 
 
 // With no `pins`, this is about today's disk. `follow` is whether to follow a link at the end.
 fn locate(path: Str, pins: PinFolder?, follow: Bool) -> Place {
+  claim if pins is none { succeeds and result == :same_as(path) }
+
   route = (pins else return :same_as(path)).walk(path, follow)
 
   // Any other path is left to the kernel, which knows more than the walk does, as about /proc.

@@ -126,9 +126,9 @@ fn pin(chosen: Lab, path: Str, options: PinOptions) -> Report {
   current = benches.flat_map(bench => bench.folders)
   proposed = proposals.flat_map(proposal => proposal.order)
   (before, after) = scan.before_and_after(today, current, asked, proposed, planned)
-  unreached = pinning.unreached(before, after, proposals, wants)
+  unreached = pinning.unreached(today, after, proposals, wants)
   if not unreached.is_empty() {
-    return unpinned(report.pin_problems(before, path, unreached), options)
+    return unpinned(report.pin_problems(today, path, unreached), options)
   }
 
   warn(report.pin_warnings(today, after))

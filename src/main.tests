@@ -566,7 +566,7 @@ test "pin warns of today's disk, and of what its links will bring about" with sc
       /tools/ld -> /shut/ld is in a folder that can't be entered
       pins is relative, so what it holds depends on the working folder
       once the links are made, pins/gen doesn't exist
-      once the links are made, the loader pins/ld.so is another file, for every program that names it
+      once the links are made, the loader pins/ld.so is another file for all that use it
       what murky loads isn't fully known, so a difference may be missed
       what sign loads isn't fully known, so a difference may be missed
 

@@ -17,6 +17,34 @@ pub type Problem =
   | contradiction(Want, Want)
   | out_of_reach(Want)  // its link wouldn't lead to its file
 
+// The wants are the lab's, and what's said of them is so.
+spec fn is_real(survey: Survey, wants: [Want], problem: Problem) -> Bool {
+  match problem {
+    :cannot_execute(want) => wants.has(want) and file_of(survey, want) is none
+    :bad_name(want) => wants.has(want) and not is_link_name(want.command)
+    :contradiction(one, other) => wants.has(one)
+      and wants.has(other)
+      and can_link(survey, one)
+      and can_link(survey, other)
+      and one.command == other.command
+      and file_of(survey, one) != file_of(survey, other)
+    :out_of_reach(_) => false
+  }
+}
+
+spec fn can_link(survey: Survey, want: Want) -> Bool {
+  file_of(survey, want) is not none and is_link_name(want.command)
+}
+
+spec fn is_blamed(problems: [Problem], want: Want) -> Bool {
+  any problem in problems {
+    match problem {
+      :cannot_execute(blamed) | :bad_name(blamed) | :out_of_reach(blamed) => blamed == want
+      :contradiction(one, other) => one == want or other == want
+    }
+  }
+}
+
 // Returns the wanted file, if it can be executed.
 pub fn file_of(survey: Survey, want: Want) -> FileId? { survey.paths.get(want.path)?.executable() }
 
@@ -27,9 +55,35 @@ pub fn is_link_name(name: Str) -> Bool {
 
 // Returns the problems in order of their first lines. No want is in two of them.
 pub fn problems(survey: Survey, wants: [Want]) -> List<Problem> {
+  claim every problem in result { is_real(survey, wants, problem) }
+
+  // One link for each command would meet all the wants that aren't blamed.
+  claim every one in wants {
+    is_blamed(result, one)
+      or (can_link(survey, one) and every other in wants {
+        is_blamed(result, other)
+          or one.command != other.command
+          or file_of(survey, one) == file_of(survey, other)
+      })
+  }
+
   // For each command, these wants all name one file, and aren't in a contradiction yet.
   var unopposed = Map<Text, List<Want>>(), found = List<Problem>()
-  for want in wants {
+  for at, want in wants {
+    invariant every problem in found { is_real(survey, wants, problem) }
+    invariant every name, group in unopposed {
+      every one in group {
+        wants.has(one)
+          and one.command == name
+          and can_link(survey, one)
+          and file_of(survey, one) == file_of(survey, group[0])
+      }
+    }
+
+    invariant every done in wants[..at] {
+      is_blamed(found, done) or (unopposed.get(done.command) is some(group) and group.has(done))
+    }
+
     if file_of(survey, want) is none {
       found.push(:cannot_execute(want))
     } else if not is_link_name(want.command) {
@@ -76,6 +130,9 @@ pub fn first_wants(wants: [Want]) -> Map<Text, Want> {
 pub fn search_list(folder: Str, folders: [Text], own: Size?) -> List<Text> {
   require if own is some(at) { at < folders.size }
 
+  claim result
+    == if own is some(at) { [folders[at]] + folders.without(at) } else { [Text(folder)] + folders }
+
   var order = copy folders
   first = if own is some(at) { order.remove(at) } else { Text(folder) }
   order.insert(0, first)
@@ -85,13 +142,26 @@ pub fn search_list(folder: Str, folders: [Text], own: Size?) -> List<Text> {
 // Returns the wants whose links wouldn't lead to their files from some bench's first folder. A link
 // is one more step and a longer path, which Linux may not follow.
 pub fn unreached(
-  before: Survey,
+  today: Survey,
   after: Survey,
   proposals: [Proposal],
   wants: [Want],
 ) -> List<Problem> {
+  proved require every want in wants { file_of(today, want) is not none }
+  claim every problem in result { problem is :out_of_reach(_) }
+
+  // If nothing is reported, every wanted file wins on every bench.
+  claim if result.is_empty() {
+    every proposal in proposals {
+      every want in wants {
+        today.paths.get(want.path)?.target is some(:found(file, true, true))
+          and after.commands.get(want.command)?.winning_file(proposal.order) == file
+      }
+    }
+  }
+
   missed = wants.filter(want => proposals.any(proposal => {
-    pinned_file(after, proposal, want) != file_of(before, want)
+    pinned_file(after, proposal, want) != file_of(today, want)
   }))
 
   missed.map(want => Problem.out_of_reach(want))
@@ -103,6 +173,20 @@ fn pinned_file(after: Survey, proposal: Proposal, want: Want) -> FileId? {
 
 // `present` and `planned` have each link's text, by its name. The steps are in order of name.
 pub fn steps(present: Map<Text, Text>, planned: Map<Text, Text>) -> List<(Text, Step)> {
+  claim every name: Text {
+    result.any(row => row.0 == name) == (present.has(name) or planned.has(name))
+  }
+
+  claim every row in result {
+    match row.1 {
+      :link(text) => planned.get(row.0) == text and not present.has(row.0)
+      :keep(text) => planned.get(row.0) == text and present.get(row.0) == text
+      :relink(text) =>
+        planned.get(row.0) == text and present.get(row.0) is some(was) and was != text
+      :remove => not planned.has(row.0)
+    }
+  }
+
   names = planned.keys() + present.keys().filter(name => not planned.has(name))
   names.sorted().map(name => (name, step_for(present.get(name), planned.get(name))))
 }

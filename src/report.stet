@@ -134,6 +134,12 @@ pub fn pins(
 
 // Shows the wants that can't be pinned.
 pub fn pin_problems(survey: Survey, folder: Str, problems: [Problem]) -> Report {
+  proved require every problem in problems {
+    if problem is :cannot_execute(want) {
+      survey.paths.get(want.path) is some(entry) and entry.executable() is none
+    }
+  }
+
   claim terminates
 
   var report = Report { text: "folder {quote(folder)}\n", has_findings: true }
@@ -200,7 +206,7 @@ pub fn pin_warnings(today: Survey, after: Survey) -> List<Text> {
   known = Set.of(file_warnings(today))
   coming.extend(file_warnings(after).filter(warning => not known.has(warning)))
   for loader in replaced_loaders(today, after) {
-    coming.push("the loader {quote(loader)} is another file, for every program that names it")
+    coming.push("the loader {quote(loader)} is another file for all that use it")
   }
 
   added = after.folders.keys().filter(folder => not today.folders.has(folder))
