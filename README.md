@@ -3,7 +3,8 @@
 `whichtool` inspects the command search paths of a lab's benches, on Linux. It shows which copy of
 each tool wins, through links and `#!` lines, which copies are hidden, and where benches differ.
 Given the copies that you want, it proposes an order of folders, or shows the wants that contradict
-each other. It only reads, and never runs what it finds.
+each other. It can also plan a folder of links that pins those copies, whatever the order. It only
+reads, and never runs what it finds.
 
 Build it with `stet release -o out/whichtool`.
 
@@ -13,6 +14,8 @@ Build it with `stet release -o out/whichtool`.
 | `whichtool hidden LAB` | the commands whose winner hides a different file |
 | `whichtool diff LAB` | the commands whose winner or interpreters differ between benches |
 | `whichtool order LAB` | an order for each bench that gives the wanted copies, and all that it changes |
+| `whichtool pin LAB FOLDER` | a folder of links to the wanted copies, and all that it changes |
+| `whichtool pin LAB FOLDER --script` | a bash script that makes that folder |
 
 `-b NAME` chooses a bench, and may be repeated. LAB is a file, or `-` for standard input. It has a
 line `bench NAME FOLDER:FOLDER...` for each bench, and `want COMMAND FILE` for each wanted copy.
@@ -76,6 +79,68 @@ bench north
       needs /tmp/lab/gen5 before /tmp/lab/gen6
 ```
 
+## Pinning
+No order meets those two wants, but a folder of links at the front of each list does. First see what
+it would do:
+
+```console
+$ out/whichtool pin /tmp/lab/benches /tmp/lab/pins
+folder /tmp/lab/pins
+  link cc -> /tmp/lab/gen6/cc
+  link python -> /tmp/lab/gen5/python
+bench north
+  use PATH=/tmp/lab/pins:/tmp/lab/gen4:/tmp/lab/gen5:/tmp/lab/gen6
+  wanted cc
+    was      /tmp/lab/gen5/cc
+    wins     /tmp/lab/pins/cc -> /tmp/lab/gen6/cc -> /tmp/lab/gen6/cc-12
+  wanted python
+    wins     /tmp/lab/pins/python -> /tmp/lab/gen5/python
+bench south
+  use PATH=/tmp/lab/pins:/tmp/lab/gen6:/tmp/lab/gen5:/tmp/lab/gen4
+  wanted cc
+    wins     /tmp/lab/pins/cc -> /tmp/lab/gen6/cc -> /tmp/lab/gen6/cc-12
+  wanted python
+    was      /tmp/lab/gen6/python
+    wins     /tmp/lab/pins/python -> /tmp/lab/gen5/python
+  also changes sign
+    was      /tmp/lab/gen4/sign
+      via    /usr/bin/env
+      via    /tmp/lab/gen6/python
+    wins     /tmp/lab/gen4/sign
+      via    /usr/bin/env
+      via    /tmp/lab/pins/python -> /tmp/lab/gen5/python
+```
+
+`was` is today, and `wins` is once the folder is made and the list is in use. Then write the script
+and run it. Give each bench its `use` line, put the same lists in the lab file, and check:
+
+```console
+$ out/whichtool pin /tmp/lab/benches /tmp/lab/pins --script > /tmp/lab/pin.sh
+$ bash /tmp/lab/pin.sh
+$ sed -i 's|^bench [a-z]* |&/tmp/lab/pins:|' /tmp/lab/benches
+$ out/whichtool pin /tmp/lab/benches /tmp/lab/pins -b south
+folder /tmp/lab/pins
+  keep cc -> /tmp/lab/gen6/cc
+  keep python -> /tmp/lab/gen5/python
+bench south
+  keep PATH=/tmp/lab/pins:/tmp/lab/gen6:/tmp/lab/gen5:/tmp/lab/gen4
+  wanted cc
+    wins     /tmp/lab/pins/cc -> /tmp/lab/gen6/cc -> /tmp/lab/gen6/cc-12
+  wanted python
+    wins     /tmp/lab/pins/python -> /tmp/lab/gen5/python
+```
+
+When the wants change, do the same again. `relink` then marks a link that gets other text, and
+`remove` one that no want names. So keep the folder for pins alone. It's refused if it holds
+anything but symbolic links, or if a wanted path leads through one of them. The script may be run
+twice, from any working folder, and stops at its first failure. It only ever replaces or deletes
+links in the folder.
+
+**A tool may behave differently through a link** if it looks beside the path that started it, for
+its libraries, its helpers or its settings. A script that uses `dirname "$0"` looks in the folder of
+links, and a Python from a virtual environment loses that environment. `pin` can't see this, so try
+each tool once it's pinned.
+
 ## What's proved, and what's only tested
 The compiler checks that the program can't start another program or change a file.
 
@@ -87,14 +152,21 @@ These are **proved**, for any survey:
   hiding a copy exactly when two folders have different executable files for it.
 - `diff` picks a command exactly when two benches have different winning files for it, or its launch
   loads different files or ends differently, and it groups just the benches that agree. By the same
-  test, `order` picks the commands that it also changes.
+  test, `order` and `pin` pick the commands that they also change.
 - Paths play no part in that. Two search lists agree on a command if one file wins on both, and they
   have the same files in the same order for each name that a script asks env for. Here a loop of
   links counts as a file, since it stops env.
-- A proposed order has exactly the bench's folders, and selects every wanted file.
-- Wants are only refused if no list of the bench's folders would select them all. At least one
+- A list that `order` proposes has exactly the bench's folders, and selects every wanted file.
+- `order` only refuses wants if no list of the bench's folders would select them all. At least one
   group of the lab's wants is then named. No such list would satisfy a group, but some order would
   if any one of its wants were dropped, and some order satisfies all the wants that aren't named.
+- `pin` only says that two wants contradict each other if they name different executable files for
+  one command. The wants that aren't blamed for that, for their file or for their name can all be
+  executed, and agree on one file for each command.
+- Each name that's in the folder or planned for it gets a row of the right kind. A bench's list for
+  `pin` is its own, with the folder put first or one entry moved there.
+- That every wanted file wins on those lists is checked on every run, against the survey of the disk
+  as it will be. The check is proved to miss no want and no bench.
 - A survey has a record of each interpreter that its scripts name, and of all that was asked about.
   No lookup in it can fail, and nor can any index or sum in the program's own code.
 - Following a script's interpreters always ends, and so does making each report from a survey.
@@ -103,8 +175,13 @@ The proofs start at the survey, which is the program's record of the disk, and s
 is printed. These are **only tested**:
 - That the survey matches the disk, and that #! lines, env and loaders are followed as Linux follows
   them. So `diff` is proved to compare what the program thinks is loaded, and not that it thinks
-  right. test/against_linux.py builds random labs, and compares all four commands with what bash,
-  env and the kernel really do.
+  right. test/against_linux.py builds random labs, and compares the first four commands with what
+  bash, env and the kernel really do.
+- That `pin` foresees the disk rightly, finds the folder by any path, and refuses what it should.
+  test/pin_against_linux.py pins random labs, and runs each command before and after the script.
+  That no want is in two of its contradictions is compared with `order`.
+- That the script makes the folder and its links, and does nothing else. test/pin_script.py runs it
+  with hostile names, with a pinned `ln` and `rm`, and after other things have appeared.
 - That what couldn't be seen isn't passed off as not being there. test/denied.py tries folders and
   files that really can't be entered, listed or read, and a simulation makes the disk fail during a
   survey.
@@ -125,6 +202,10 @@ is printed. These are **only tested**:
   of another name isn't followed.
 - A line of the lab file can't be continued with a backslash. A byte that isn't UTF-8 has to be
   written as it is, and not as the `$'\xNN'` that reports show.
+- `pin` only shows the chosen benches, though a changed link affects all that use it. It doesn't see
+  a library that's found through the folder, or check that the folder may be written.
+- The script looks at each name just before it replaces or removes it. It can't guard against a file
+  that another program puts there in that instant.
 - With 60 folders and 10,000 commands scattered among them, `order` takes about a second for each
   bench, and the others far less. With 200 folders and 50,000 commands scattered in that way, it
   takes minutes, but only seconds if they're six generations of the same packages.
