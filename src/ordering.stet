@@ -181,6 +181,7 @@ fn narrow(folders: [Text], demands: [Demand], take suspects: List<Int>) -> List<
 
   var group = List<Int>()
   while can_arrange(folders, demands, group) {
+    // The group and the remaining suspects still can't all be met.
     invariant clash(folders, demands, suspects + group)
     invariant (suspects + group).all_distinct(at => at)
     invariant every at in suspects + group { (old suspects).has(at) }

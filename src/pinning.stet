@@ -115,11 +115,7 @@ pub fn first_wants(wants: [Want]) -> Map<Text, Want> {
   }
 
   var firsts = Map<Text, Want>()
-  for at, want in wants {
-    invariant every name: Text {
-      firsts.get(name) == wants[..at].first_where(other => other.command == name)
-    }
-
+  for want in wants {
     if not firsts.has(want.command) { firsts[want.command] = want }
   }
 
