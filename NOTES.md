@@ -1,7 +1,8 @@
 # Notes
 
 ## Open questions
-None.
+- Should `pin --needed` report a want whose link wouldn't work, as with a 41st link, if its copy
+  wins anyway? I took it that it shouldn't, since that link isn't planned. Plain `pin` reports it.
 
 ## Rules that must always hold
 1. No program that's found is ever run, and nothing on the disk is changed.
@@ -17,6 +18,7 @@ None.
    runs just what `pin` showed, or what it ran before if it wasn't shown.
 8. No name or path, however odd, makes the script do anything but make the folder and its links. It
    never deletes or overwrites anything but a symbolic link in that folder.
+9. Each link that `pin --needed` plans has the text that it would have without `--needed`.
 
 ## Other rules that a user would notice
 - Two paths are one file if they have the same device and inode. Identical contents aren't enough.
@@ -61,8 +63,16 @@ None.
 - Names are quoted for bash, with `\xNN` for control characters and bytes that aren't UTF-8.
 
 ### Pinning
-- The folder is to hold one link for each wanted command, whichever benches are chosen. Its text is
-  the path in the command's first want, with the working folder's real path before a relative one.
+- Without `--needed`, the folder is to hold one link for each wanted command, whichever benches are
+  chosen. A link's text is the path in the command's first want, with the working folder's real path
+  before a relative one.
+- With `--needed`, a command gets a link only if some bench would get another file, or none, without
+  it. That's judged on the proposed lists and the disk as it will be, with the other planned links.
+  So a copy that only wins through a link that's to go doesn't count.
+- If commands' copies lead through each other's links in a circle, there may be no such plan. Then a
+  command may get a link for another's sake, but none that could be left out with every want met.
+- A link that's only used in some other way, as by a #! line, isn't needed. What its removal breaks
+  is shown like any other change.
 - A bench's proposed list is the folder and then its own. If an entry will lead to the folder once
   that's made, the first such entry moves to the front instead.
 - `was` is about today's disk and list. `wins` and `also changes` are about the proposed list, on
@@ -71,12 +81,13 @@ None.
   path. Nor can it if no link can have its name, as with `..`.
 - Of the other wants, each contradicts the earliest one that names a different file for its command
   and isn't in a contradiction yet.
-- If there are no such problems, a want is still reported if its link wouldn't reach the file, as
-  when it would be one link more than Linux follows.
+- If there are no such problems, a want is still reported if its planned link wouldn't reach the
+  file, as when it would be one link more than Linux follows.
 - The folder is refused if its path is empty, has a colon or has no parent, if it can't be listed
   and entered, or if it holds anything but symbolic links. So is a wanted path, or the folder's own,
   that leads through a link in the folder.
 - The script goes by the folder's real path, and stops if that has come to lead elsewhere. It takes
   `ln` and the like from the system's own folders, and not from PATH.
-- The script only touches the names in the report, and stops at one that's no longer a link. If
-  anything else has appeared in the folder, it leaves that alone, and fails once the links are made.
+- The script only touches the names in the report, apart from those marked `skip`, and stops at one
+  that's no longer a link. If anything else has appeared in the folder, it leaves that alone, and
+  fails once the links are made.
