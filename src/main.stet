@@ -6,6 +6,7 @@ import io
 import system
 import ./disk { PinFolder, UnfitFolder }
 import ./lab { BadLine, Bench, CommandName, Lab, Want }
+import ./needed
 import ./pinning { Proposal }
 import ./quoting { quote }
 import ./report { Report }
@@ -34,6 +35,7 @@ type Action =
 
 data PinOptions {
   script: Bool,  // print a bash script that makes the folder, in place of the report
+  needed: Bool,  // plan no link for a command whose wanted copy wins on every bench anyway
 }
 
 Options is cli.Cli { benches as "-b --bench NAME", action as "COMMAND" }
@@ -43,6 +45,7 @@ type Refusal =
   | no_wants
   | unknown_bench(Text)
   | nothing_to_compare
+  | needs_every_bench
   | wants_a_pin(Want, folder: Text)
 
 // Leaves out the benches that weren't chosen, so that their folders aren't surveyed.
@@ -97,7 +100,10 @@ fn run(options: Options) -> Report {
       warn(report.comparison_warnings(found, benches))
       report.orders(found, benches, wants)
     }
-    :pin(file, folder, pin_options) => pin(read_lab(file, options.benches), folder, pin_options)
+    :pin(file, folder, pin_options) => {
+      if pin_options.needed and not options.benches.is_empty() { fail Refusal.needs_every_bench }
+      pin(read_lab(file, options.benches), folder, pin_options)
+    }
   }
 }
 
@@ -123,10 +129,14 @@ fn pin(chosen: Lab, path: Str, options: PinOptions) -> Report {
     Proposal { bench, order: pinning.search_list(path, bench.folders, own) }
   })
 
+  if options.needed {
+    planned.links = needed.links(today, proposals, wants, planned)
+  }
+
   current = benches.flat_map(bench => bench.folders)
   proposed = proposals.flat_map(proposal => proposal.order)
   (before, after) = scan.before_and_after(today, current, asked, proposed, planned)
-  unreached = pinning.unreached(today, after, proposals, wants)
+  unreached = pinning.unreached(today, after, proposals, wants, planned.links)
   if not unreached.is_empty() {
     return unpinned(report.pin_problems(today, path, unreached), options)
   }
@@ -136,7 +146,7 @@ fn pin(chosen: Lab, path: Str, options: PinOptions) -> Report {
   unknown = report.comparison_warnings(before, benches) + report.comparison_warnings(after, pinned)
   warn(Set.of(unknown).keys())
 
-  steps = pinning.steps(present.links, planned.links)
+  steps = pinning.steps(present.links, planned.links, wants)
   shown = report.pins(path, steps, before, after, proposals, wants)
   if options.script {
     Report { ..shown, text: script.write(planned.real_path, steps) }
@@ -177,6 +187,8 @@ fn main() -> u8 {
       Refusal(:no_wants) => "the lab file wants nothing"
       Refusal(:unknown_bench(name)) => "the lab file has no bench named {quote(name)}"
       Refusal(:nothing_to_compare) => "diff needs at least two benches"
+      Refusal(:needs_every_bench) =>
+        "--needed can't be used with -b, since the folder serves the whole lab"
       Refusal(:wants_a_pin(want, folder)) =>
         "line {want.line_number}: {quote(want.path)} leads through a link in {quote(folder)}"
       UnfitFolder(folder) => describe(folder)

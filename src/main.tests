@@ -703,6 +703,175 @@ test "a want may pass through the folder if it follows no link there" with scena
   })
 }
 
+test "--needed skips a command whose copy wins on every bench, by any path" with scenarios {
+  wants = "want ld /gen2/ld\nwant flash /gen1/flash\nwant cc /gen2/cc"
+  with_lab(two_benches + wants, () => {
+    make_link("/pins/ld", "/gen2/ld")
+    expect_output("pin lab /pins --needed", 0, """
+      folder /pins
+        link cc -> /gen2/cc
+        skip flash
+        remove ld
+      bench old
+        use PATH=/pins:/gen1:/gen2:/current
+        wanted ld
+          wins     /gen2/ld
+        wanted flash
+          wins     /gen1/flash
+        wanted cc
+          was      /gen1/cc
+          wins     /pins/cc -> /gen2/cc -> /gen2/cc-2
+      bench new
+        use PATH=/pins:/gen3:/current:/gen1
+        wanted ld
+          wins     /current/ld
+        wanted flash
+          wins     /gen1/flash
+        wanted cc
+          wins     /pins/cc -> /gen2/cc -> /gen2/cc-2
+      """)
+    expect run_command("pin lab /pins --needed --script").stdout.ends_with("""
+
+      enter_folder /pins
+      put_link cc /gen2/cc
+      remove_link ld
+      expect_count 1
+
+      """)
+  })
+}
+
+test "--needed puts the folder first even if it's to hold nothing" with scenarios {
+  with_lab("bench a /gen1\nwant flash /gen1/flash", () => {
+    expect_output("pin lab /pins --needed", 0, """
+      folder /pins
+        skip flash
+      bench a
+        use PATH=/pins:/gen1
+        wanted flash
+          wins     /gen1/flash
+      """)
+    script = run_command("pin lab /pins --needed --script").stdout
+    expect script.ends_with("\nenter_folder /pins\nexpect_count 0\n")
+  })
+}
+
+test "--needed links a command that no bench has, with its first want's path" with scenarios {
+  with_lab("bench a gen1\nwant ld /usr/bin/false\nwant cc /usr/bin/true", () => {
+    for path in ["/usr/bin/true", "/usr/bin/false"] { make_program(path) }
+    make_file("gen1/cc", "not executable\n", mode: 0o644)
+    make_file("gen2/cc/notes", "a folder\n", mode: 0o644)
+    result = run_command("pin lab pins --needed")
+    expect result.exit_code == 0 and result == run_command("pin lab pins")
+
+    wants = "want cc /usr/bin/../bin/true\nwant cc /usr/bin/true"
+    make_file("lab", "bench a gen1:gen2\nbench b gen2\n{wants}")
+    expect_report("pin --needed lab 'my pins'", 0, """
+      folder 'my pins'
+        link cc -> /usr/bin/../bin/true
+      bench a
+        use PATH='my pins:gen1:gen2'
+        wanted cc
+          not found
+          wins     'my pins/cc' -> /usr/bin/true
+      bench b
+        use PATH='my pins:gen2'
+        wanted cc
+          not found
+          wins     'my pins/cc' -> /usr/bin/true
+      """)
+  })
+}
+
+// Expects the rows for the names in /pins, in a plan that has no findings.
+fn expect_needed(rows: [Str]) {
+  result = run_command("pin lab /pins --needed")
+  expect result.exit_code == 0
+  expect result.stdout.cut_text("\nbench ").0 == "folder /pins\n  {rows.join("\n  ")}"
+}
+
+test "--needed links a command that just one bench lacks" with scenarios {
+  with_lab("bench a /gen1\nbench b /gen2\nbench c /gen1\nwant flash /gen1/flash", () => {
+    expect_needed(["link flash -> /gen1/flash"])
+  })
+}
+
+test "--needed doesn't count on a link that's in the folder today" with scenarios {
+  search_list = each("/pins:/gen1", "/alias:/pins:/gen1", "/tools:/gen1", "/pins/gen:/gen1")
+  with_lab("bench a {search_list}\nwant cc /gen2/cc\nwant flash /gen1/flash", () => {
+    make_link("/pins/cc", "/gen2/cc")
+    make_link("/pins/flash", each("/gen1/flash", "/gen1/cc"))
+    make_link("/pins/gen", "/gen2")
+    make_link("/alias", "pins")
+    make_link("/tools/cc", "../pins/cc")
+    expect_needed(["keep cc -> /gen2/cc", "remove flash", "remove gen"])
+  })
+}
+
+test "--needed sees a rival that the new folder uncovers, or that isn't listed" with scenarios {
+  with_lab("bench a {each("/pins/../gen1", "/blind")}:/gen2\nwant cc /gen2/cc", () => {
+    make_program("/blind/cc")
+    file_details.chmod("/blind", 0o100)
+    expect_needed(["link cc -> /gen2/cc"])
+  })
+}
+
+test "--needed shows what breaks once a link that no want needs is gone" with scenarios {
+  with_lab("bench a /pins:/tools\nwant py /tools/py", () => {
+    make_program("/tools/py")
+    make_link("/pins/py", "/tools/py")
+    make_file("/tools/sign", "#!/pins/py\n")
+    expect_output("pin lab /pins --needed", 1, """
+      folder /pins
+        remove py
+      bench a
+        keep PATH=/pins:/tools
+        wanted py
+          wins     /tools/py
+        also changes sign
+          was      /tools/sign
+            via    /pins/py -> /tools/py
+          wins     /tools/sign
+            via    /pins/py
+            fails  /pins/py: no such file
+      """)
+  })
+}
+
+test "--needed reports the wants that can't be pinned, as pin does without it" with scenarios {
+  wants = each("want cc /gen1/cc\nwant ld /gen3/ld\nwant cc /gen2/cc", "want flash /gen3/flash")
+  with_lab("bench a /gen1\n{wants}", () => {
+    command = "pin lab pins {each("", "--script")}"
+    result = run_command("{command} --needed")
+    expect result.exit_code == 1 and result == run_command(command)
+  })
+}
+
+test "--needed only minds that a link wouldn't work if it plans that link" with scenarios {
+  with_lab("bench a /gen1\nwant ld /chain/40", () => {
+    make_program("/chain/0")
+    for depth in 1..=40 { make_link("/chain/{depth}", "{depth - 1}") }
+    result = run_command("pin lab /pins --needed")
+    expect result.exit_code == 1 and result == run_command("pin lab /pins")
+
+    make_link("/gen1/ld", "/chain/0")
+    expect_needed(["skip ld"])
+  })
+}
+
+test "--needed is only for pin, and for the whole lab" with scenarios {
+  with_lab("bench a gen1\nbench b gen1\nwant cc /gen1/cc", () => {
+    reason = "--needed can't be used with -b, since the folder serves the whole lab"
+    expect_refusal("pin lab pins --needed -b a", "", reason)
+    expect_refusal("-b a --bench b pin lab pins --script --needed", "", reason)
+
+    for command in ["which", "hidden", "diff", "order"] {
+      result = run_command("{command} lab --needed")
+      expect result.exit_code == 2 and result.stdout == "" and result.stderr.contains("--needed")
+    }
+  })
+}
+
 test "a bad lab file or command line exits with 2" with scenarios {
   with_lab(two_benches, () => {
     expect_refusal("which gone", "", "\"gone\": no such file or folder")

@@ -4,8 +4,9 @@ import ./disk
 import ./lab { Bench, Want }
 import ./survey { FileId, Survey }
 
-// What becomes of one name in the folder. Each text is the one that the link is to have.
-pub type Step = link(Text) | keep(Text) | relink(Text) | remove
+// What becomes of one name in the folder. Each text is the one that the link is to have. `skip` is
+// for a wanted command that has no link, and gets none.
+pub type Step = link(Text) | keep(Text) | relink(Text) | remove | skip
 
 // `order` is the search list that the bench is to use.
 pub data Proposal { bench: Bench, order: List<Text> }
@@ -136,12 +137,14 @@ pub fn search_list(folder: Str, folders: [Text], own: Size?) -> List<Text> {
 }
 
 // Returns the wants whose links wouldn't lead to their files from some bench's first folder. A link
-// is one more step and a longer path, which Linux may not follow.
+// is one more step and a longer path, which Linux may not follow. A want that has no link in
+// `planned` has to win without one.
 pub fn unreached(
   today: Survey,
   after: Survey,
   proposals: [Proposal],
   wants: [Want],
+  planned: Map<Text, Text>,
 ) -> List<Problem> {
   proved require every want in wants { file_of(today, want) is not none }
   claim every problem in result { problem is :out_of_reach(_) }
@@ -157,20 +160,27 @@ pub fn unreached(
   }
 
   missed = wants.filter(want => proposals.any(proposal => {
-    pinned_file(after, proposal, want) != file_of(today, want)
+    file_after(after, proposal, want, planned.has(want.command)) != file_of(today, want)
   }))
 
   missed.map(want => Problem.out_of_reach(want))
 }
 
-fn pinned_file(after: Survey, proposal: Proposal, want: Want) -> FileId? {
-  (try after.commands.get(want.command)).executable_in(try proposal.order.first())
+fn file_after(after: Survey, proposal: Proposal, want: Want, has_link: Bool) -> FileId? {
+  copies = try after.commands.get(want.command)
+  if not has_link { return copies.winning_file(proposal.order) }
+  copies.executable_in(try proposal.order.first())
 }
 
 // `present` and `planned` have each link's text, by its name. The steps are in order of name.
-pub fn steps(present: Map<Text, Text>, planned: Map<Text, Text>) -> List<(Text, Step)> {
+pub fn steps(
+  present: Map<Text, Text>,
+  planned: Map<Text, Text>,
+  wants: [Want],
+) -> List<(Text, Step)> {
   claim every name: Text {
-    result.any(row => row.0 == name) == (present.has(name) or planned.has(name))
+    result.any(row => row.0 == name)
+      == (present.has(name) or planned.has(name) or wants.any(want => want.command == name))
   }
 
   claim every row in result {
@@ -179,15 +189,16 @@ pub fn steps(present: Map<Text, Text>, planned: Map<Text, Text>) -> List<(Text, 
       :keep(text) => planned.get(row.0) == text and present.get(row.0) == text
       :relink(text) =>
         planned.get(row.0) == text and present.get(row.0) is some(was) and was != text
-      :remove => not planned.has(row.0)
+      :remove => not planned.has(row.0) and present.has(row.0)
+      :skip => not planned.has(row.0) and not present.has(row.0)
     }
   }
 
-  names = planned.keys() + present.keys().filter(name => not planned.has(name))
-  names.sorted().map(name => (name, step_for(present.get(name), planned.get(name))))
+  names = Set.of(planned.keys() + present.keys() + wants.map(want => Text(want.command)))
+  names.keys().sorted().map(name => (name, step_for(present.get(name), planned.get(name))))
 }
 
 fn step_for(present: Str?, planned: Str?) -> Step {
-  text = planned else return :remove
+  text = planned else return if present is none { :skip } else { :remove }
   if present is none { :link(text) } else if present == text { :keep(text) } else { :relink(text) }
 }

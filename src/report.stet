@@ -121,6 +121,7 @@ pub fn pins(
       :keep(text) => "  keep {quote(name)} -> {quote(text)}\n"
       :relink(text) => "  relink {quote(name)} -> {quote(text)}\n"
       :remove => "  remove {quote(name)}\n"
+      :skip => "  skip {quote(name)}\n"
     })
   }
 

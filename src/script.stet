@@ -12,8 +12,9 @@ pub fn write(folder: Str, steps: [(Text, Step)]) -> Text {
     text.add(match step {
       :link(path) | :keep(path) | :relink(path) => "put_link {quote(name)} {quote(path)}\n"
       :remove => "remove_link {quote(name)}\n"
+      :skip => ""
     })
   }
 
-  text + "expect_count {steps.count(((_, step)) => step is not :remove)}\n"
+  text + "expect_count {steps.count(((_, step)) => step is :link(_) | :keep(_) | :relink(_))}\n"
 }
