@@ -816,6 +816,25 @@ test "--needed sees a rival that the new folder uncovers, or that isn't listed" 
   })
 }
 
+test "--needed links a command that another planned link would hide" with scenarios {
+  with_lab("bench a /tools:/gen1\nwant cc /gen1/cc\nwant ld /gen2/ld", () => {
+    make_link("/tools/cc", "/pins/ld")
+    expect_needed(["link cc -> /gen1/cc", "link ld -> /gen2/ld"])
+  })
+}
+
+test "--needed counts a copy that leads through another link only if that's planned"
+    with scenarios {
+  wants = each("want cc /gen1/cc\nwant gcc /gen1/cc", "want gcc /gen1/cc\nwant cc /gen1/cc")
+  with_lab("bench a /tools\n{wants}", () => {
+    make_link("/tools/cc", "/pins/gcc")
+    expect_needed(["skip cc", "link gcc -> /gen1/cc"])
+
+    make_link("/tools/gcc", "/gen1/cc")
+    expect_needed(["link cc -> /gen1/cc", "skip gcc"])
+  })
+}
+
 test "--needed shows what breaks once a link that no want needs is gone" with scenarios {
   with_lab("bench a /pins:/tools\nwant py /tools/py", () => {
     make_program("/tools/py")

@@ -5,6 +5,10 @@ import ./pinning { Proposal }
 import ./scan
 import ./survey { Copies, FileId, Survey }
 
+// A wanted command with a copy that leads through a link in the folder. That copy is only there if
+// the link is, and may be the wanted file or a rival. `holders` are the folders that have a copy.
+data Dependent { name: Text, file: FileId?, holders: List<Text>, link_text: Text }
+
 // `full` has a link for each wanted command. Returns those without which some bench would get
 // another file, or none.
 pub fn links(
@@ -14,16 +18,53 @@ pub fn links(
   full: PinFolder,
 ) -> Map<Text, Text> {
   // Today's disk won't do, since a copy may only win there through a link that's to go.
-  var pins = PinFolder { ..full, links: Map() }
+  var pins = PinFolder { ..full, links: Map() }, dependents = List<Dependent>()
   bare = scan.survey(proposals.flat_map(proposal => proposal.order), scan.leads_of(wants), pins)
 
   for name, want in pinning.first_wants(wants) {
-    if not wins_everywhere(bare.commands[name], proposals, pinning.file_of(today, want)) {
-      pins.links[name] = full.links[name]
+    copies = bare.commands[name]
+    file = pinning.file_of(today, want)
+    link_text = full.links[name]
+    if not wins_everywhere(copies, proposals, file) { pins.links[name] = link_text }
+    if copies.by_folder.any(
+      (_, entry) => entry.target is :missing and full.has_link_on(entry.path)
+    ) {
+      dependents.push(Dependent { name, file, holders: copies.by_folder.keys(), link_text })
     }
   }
 
+  settle(edit pins, dependents, proposals)
   pins.links
+}
+
+// Judges each dependent by the other links, again and again until no link comes or goes.
+fn settle(edit pins: PinFolder, dependents: [Dependent], proposals: [Proposal]) {
+  var rounds_left: Size = dependents.size
+  loop {
+    var is_settled = true
+    for one in dependents {
+      had_link = pins.links.swap_remove(one.name) is not none
+
+      // Each round settles another dependent, unless they depend on each other in a circle. To end
+      // that, a link then only goes if every want is met without it, after which none comes.
+      needs_link = if had_link and rounds_left == 0 {
+        dependents.any(other => other.is_unmet(pins, proposals))
+      } else {
+        one.is_unmet(pins, proposals)
+      }
+
+      if needs_link { pins.links[one.name] = one.link_text }
+      if needs_link != had_link { is_settled = false }
+    }
+
+    if is_settled { return }
+    if rounds_left > 0 { rounds_left -= 1 }
+  }
+}
+
+fn Dependent.is_unmet(self, pins: PinFolder, proposals: [Proposal]) -> Bool {
+  not pins.links.has(@name)
+    and not wins_everywhere(scan.look_up(@name, @holders, pins), proposals, @file)
 }
 
 fn wins_everywhere(copies: Copies, proposals: [Proposal], file: FileId?) -> Bool {

@@ -90,7 +90,7 @@ fn commands_of(found: Survey) -> List<Lead> {
   found.commands.keys().map(name => Lead.command(name))
 }
 
-fn look_up(name: Str, folders: [Text], pins: PinFolder?) -> Copies {
+pub fn look_up(name: Str, folders: [Text], pins: PinFolder?) -> Copies {
   var copies = Copies {}
   for folder in folders {
     entry = disk.entry_at(disk.join(folder, name), pins)
