@@ -189,7 +189,8 @@ def check_that_nothing_is_lost_in_silence():
         want cc '{top}/bin2/cc'
         """
     pin = ["pin", f"{top}/pins"]
-    for command, *names in [["which"], ["which", "sign"], ["hidden"], ["diff"], ["order"], pin]:
+    commands = [["which"], ["which", "sign"], ["hidden"], ["diff"], ["order"], pin]
+    for command, *names in [*commands, [*pin, "--needed"]]:
         arguments = [os.environ["PROGRAM"], command, "-", *names]
         whole = run(arguments, input=lab)
         assert whole.returncode in (0, 1) and not whole.stderr, whole

@@ -65,3 +65,10 @@ report = inspect("pin", everything, 0, os.path.abspath("pins"))
 assert report.count("\n  link ") == len(holders) and report.count("    wins ") == 20 * len(holders)
 assert report.count("    was ") == sum(
     min(places, key=order.index) != places[0] for places in holders.values() for order in orders)
+
+# Only the commands on which some bench would get another copy need their links.
+report = inspect("pin", everything, 0, os.path.abspath("pins"), "--needed")
+assert re.findall(r"^  (link|skip) (\S+)", report, re.MULTILINE) == [
+    ("link" if any(min(places, key=order.index) != places[0] for order in orders) else "skip", name)
+    for name, places in sorted(holders.items())
+]

@@ -95,15 +95,34 @@ def needs_old_links(path):
     return is_broken
 
 
-def check_pin(rng):
+def wins(name, path, search_list):
+    found = shutil.which(name, path=search_list)
+    return bool(found) and os.path.samefile(found, path)
+
+
+def check_needed_links(wants, search_list):
+    """Each link has its usual text, and some want isn't met without it."""
+    for name in os.listdir("pins"):
+        assert os.readlink(f"pins/{name}") == os.path.abspath(wants[name]), name
+        os.rename(f"pins/{name}", "aside")
+        assert not all(wins(*want, search_list) for want in wants.items()), name
+        os.rename("aside", f"pins/{name}")
+
+
+def check_pin(rng, *options):
     folder = rng.choice(WAYS_TO_PINS if os.path.exists("pins") else ["pins", "pins/", "./pins"])
     folders = list(dict.fromkeys(rng.sample(FOLDERS, rng.randint(1, 5))))
     copies = [(name, f"{gen}/{name}") for gen in GENERATIONS for name in NAMES]
     copies = [(name, path) for name, path in copies if inode(path)]
     wants = dict(rng.sample(copies, min(len(copies), rng.randint(1, 2))))
+    if options:
+        # Copies that win today are wanted too, since those may need no link.
+        winners = [(name, shutil.which(name, path=":".join(folders))) for name in NAMES]
+        wants |= {name: os.path.relpath(os.path.realpath(path))
+                  for name, path in winners if path and rng.random() < 0.7}
     lab = f"bench b {':'.join(folders)}\n" + "".join(f"want {n} {p}\n" for n, p in wants.items())
 
-    result = inspect(lab, "pin", "-", folder)
+    result = inspect(lab, "pin", "-", folder, *options)
     if not wants or any(map(needs_old_links, wants.values())):
         assert (result.returncode, result.stdout) == (2, ""), result
         return
@@ -111,7 +130,7 @@ def check_pin(rng):
     shown = sections(sections(result.stdout, "")["bench b"], "  ")
     search_list = shlex.split(next(iter(shown)))[1].removeprefix("PATH=")
     before = observe(":".join(folders))
-    script = inspect(lab, "pin", "-", folder, "--script")
+    script = inspect(lab, "pin", "-", folder, "--script", *options)
     assert script.returncode == result.returncode, script
     subprocess.run([BASH], input=script.stdout, text=True, cwd="/", check=True)
     after = observe(search_list)
@@ -120,9 +139,11 @@ def check_pin(rng):
     first = own[0] if own else folder
     rest = [entry for entry in folders if entry != first]
     assert search_list.split(":") == [first, *rest], result
-    assert sorted(os.listdir("pins")) == sorted(wants), result
-    for name, path in wants.items():
-        assert os.path.samefile(shutil.which(name, path=search_list), path), result
+    assert all(wins(*want, search_list) for want in wants.items()), result
+    if options:
+        check_needed_links(wants, search_list)
+    else:
+        assert sorted(os.listdir("pins")) == sorted(wants), result
 
     fails = False
     for name in NAMES:
@@ -136,14 +157,17 @@ def check_pin(rng):
     assert result.returncode == fails, result
 
     # There's nothing left to do.
-    again = inspect(lab.replace(":".join(folders), search_list, 1), "pin", "-", folder).stdout
+    lab = lab.replace(":".join(folders), search_list, 1)
+    again = inspect(lab, "pin", "-", folder, *options).stdout
     assert not re.search("^ +(link|relink|remove|use|was|also) ", again, re.MULTILINE), again
 
 
 for seed in range(int(sys.argv[1]) if len(sys.argv) > 1 else 200):
-    print("seed", seed)
-    os.mkdir(f"{TOP}/lab{seed}")
-    os.chdir(f"{TOP}/lab{seed}")
-    rng = random.Random(seed)
-    make_lab(rng)
-    check_pin(rng)
+    for options in [[], ["--needed"]]:
+        print("seed", seed, *options)
+        top = f"{TOP}/lab{seed}{''.join(options)}"
+        os.mkdir(top)
+        os.chdir(top)
+        rng = random.Random(seed)
+        make_lab(rng)
+        check_pin(rng, *options)

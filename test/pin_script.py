@@ -42,11 +42,11 @@ def snapshot():
     return found
 
 
-def pin(folder, wants, exit_code=0):
+def pin(folder, wants, *options, exit_code=0):
     lab = "bench a gen\n" + "".join(f"want {word(n)} {word(path)}\n" for n, path in wants.items())
     before = snapshot()
     result = subprocess.run(
-        [os.environ["PROGRAM"], "pin", "--script", "--", "-", folder],
+        [os.environ["PROGRAM"], "pin", "--script", *options, "--", "-", folder],
         input=os.fsencode(lab), capture_output=True)
     assert result.returncode == exit_code and snapshot() == before, (folder, wants, result)
     return result.stdout
@@ -148,8 +148,25 @@ def check_newcomers():
         assert not succeeds(script) and snapshot() == before
 
 
+def check_skipped_names():
+    """The folder is made to hold nothing, and is emptied. A later link by that name is left."""
+    start_lab()
+    wants = {"cc": "gen/cc"}
+    expected = snapshot() | {"pins": None}
+    skipping = pin("pins", wants, "--needed")
+    assert succeeds(skipping) and snapshot() == expected
+
+    check_made("pins", wants)
+    assert not succeeds(skipping) and os.path.islink("pins/cc")
+
+    removing = pin("pins", wants, "--needed")
+    for _ in range(2):
+        assert succeeds(removing) and snapshot() == expected
+
+
 check_odd_names()
 check_what_cannot_be_linked()
 check_old_links()
 check_pinned_programs_are_not_run()
 check_newcomers()
+check_skipped_names()
