@@ -17,6 +17,13 @@ pub fn links(
   wants: [Want],
   full: PinFolder,
 ) -> Map<Text, Text> {
+  proved require every want in wants { full.links.has(want.command) }
+
+  // Each link has the text that it would have without --needed.
+  claim if succeeds {
+    every name, text in result { full.links.get(name) == text }
+  }
+
   // Today's disk won't do, since a copy may only win there through a link that's to go.
   var pins = PinFolder { ..full, links: Map() }, dependents = List<Dependent>()
   bare = scan.survey(proposals.flat_map(proposal => proposal.order), scan.leads_of(wants), pins)
@@ -39,6 +46,11 @@ pub fn links(
 
 // Judges each dependent by the other links, again and again until no link comes or goes.
 fn settle(edit pins: PinFolder, dependents: [Dependent], proposals: [Proposal]) {
+  claim every name, text in pins.links {
+    (old pins.links).get(name) == text
+      or any one in dependents { one.name == name and one.link_text == text }
+  }
+
   var rounds_left: Size = dependents.size
   loop {
     var is_settled = true
