@@ -16,6 +16,7 @@ Build it with `stet release -o out/whichtool`.
 | `whichtool order LAB` | an order for each bench that gives the wanted copies, and all that it changes |
 | `whichtool pin LAB FOLDER` | a folder of links to the wanted copies, and all that it changes |
 | `whichtool pin LAB FOLDER --script` | a bash script that makes that folder |
+| `whichtool pin LAB FOLDER --needed` | only the links that are needed, with or without `--script` |
 
 `-b NAME` chooses a bench, and may be repeated. LAB is a file, or `-` for standard input. It has a
 line `bench NAME FOLDER:FOLDER...` for each bench, and `want COMMAND FILE` for each wanted copy.
@@ -131,7 +132,7 @@ bench south
 ```
 
 When the wants change, do the same again. `relink` then marks a link that gets other text, and
-`remove` one that no want names. So keep the folder for pins alone. It's refused if it holds
+`remove` one that isn't planned. So keep the folder for pins alone. It's refused if it holds
 anything but symbolic links, or if a wanted path leads through one of them. The script may be run
 twice, from any working folder, and stops at its first failure. It only ever replaces or deletes
 links in the folder.
@@ -139,7 +140,21 @@ links in the folder.
 **A tool may behave differently through a link** if it looks beside the path that started it, for
 its libraries, its helpers or its settings. A script that uses `dirname "$0"` looks in the folder of
 links, and a Python from a virtual environment loses that environment. `pin` can't see this, so try
-each tool once it's pinned.
+each tool once it's pinned, and add `--needed` to leave out the links that gain nothing:
+
+```console
+$ echo 'want sign /tmp/lab/gen4/sign' >> /tmp/lab/benches
+$ out/whichtool pin /tmp/lab/benches /tmp/lab/pins --needed | head -4
+folder /tmp/lab/pins
+  keep cc -> /tmp/lab/gen6/cc
+  keep python -> /tmp/lab/gen5/python
+  skip sign
+```
+
+`skip` marks a command whose wanted copy wins on every bench without a link. If the folder has a
+link for it, the row is `remove`. The folder is still made, and still goes first on each list. It
+serves the whole lab, so `--needed` can't be used with `-b`. Nothing holds a skipped command in
+place, so run `pin` again when a list changes or a tool is installed.
 
 ## What's proved, and what's only tested
 The compiler checks that the program can't start another program or change a file.
@@ -163,10 +178,11 @@ These are **proved**, for any survey:
 - `pin` only says that two wants contradict each other if they name different executable files for
   one command. The wants that aren't blamed for that, for their file or for their name can all be
   executed, and agree on one file for each command.
-- Each name that's in the folder or planned for it gets a row of the right kind. A bench's list for
-  `pin` is its own, with the folder put first or one entry moved there.
-- That every wanted file wins on those lists is checked on every run, against the survey of the disk
-  as it will be. The check is proved to miss no want and no bench.
+- Each name that's wanted, in the folder or planned for it gets a row of the right kind. A bench's
+  list for `pin` is its own, with the folder put first or one entry moved there.
+- Each link that `--needed` plans has the text that it would have without it.
+- That every wanted file wins on those lists, with a link or without, is checked on every run,
+  against the survey of the disk as it will be. The check is proved to miss no want and no bench.
 - A survey has a record of each interpreter that its scripts name, and of all that was asked about.
   No lookup in it can fail, and nor can any index or sum in the program's own code.
 - Following a script's interpreters always ends, and so does making each report from a survey.
@@ -180,6 +196,8 @@ is printed. These are **only tested**:
 - That `pin` foresees the disk rightly, finds the folder by any path, and refuses what it should.
   test/pin_against_linux.py pins random labs, and runs each command before and after the script.
   That no want is in two of its contradictions is compared with `order`.
+- That `--needed` plans no link that could be left out, and that its search for them ends. Generated
+  labs are compared with a plain model, and test/pin_against_linux.py takes each link away in turn.
 - That the script makes the folder and its links, and does nothing else. test/pin_script.py runs it
   with hostile names, with a pinned `ln` and `rm`, and after other things have appeared.
 - That what couldn't be seen isn't passed off as not being there. test/denied.py tries folders and
@@ -204,6 +222,9 @@ is printed. These are **only tested**:
   written as it is, and not as the `$'\xNN'` that reports show.
 - `pin` only shows the chosen benches, though a changed link affects all that use it. It doesn't see
   a library that's found through the folder, or check that the folder may be written.
+- `--needed` slows down where wanted commands' copies lead through each other's links in the folder,
+  in a long chain or a circle. With a few hundred such commands, it can take seconds, and with
+  thousands, minutes or more.
 - The script looks at each name just before it replaces or removes it. It can't guard against a file
   that another program puts there in that instant.
 - With 60 folders and 10,000 commands scattered among them, `order` takes about a second for each
