@@ -159,43 +159,47 @@ place, so run `pin` again when a list changes or a tool is installed.
 ## What's proved, and what's only tested
 The compiler checks that the program can't start another program or change a file.
 
-These are **proved**, for any survey:
-- The winner is the first regular file on the search list that may be executed, so a broken link or
-  a file without execute permission never wins.
-- Every other executable file is called hidden, once, at the first path to it. Another path to the
-  winning file never is, and `same` is only said of a second path to one file. A command counts as
-  hiding a copy exactly when two folders have different executable files for it.
-- `diff` picks a command exactly when two benches have different winning files for it, or its launch
-  loads different files or ends differently, and it groups just the benches that agree. By the same
-  test, `order` and `pin` pick the commands that they also change.
-- Paths play no part in that. Two search lists agree on a command if one file wins on both, and they
-  have the same files in the same order for each name that a script asks env for. Here a loop of
-  links counts as a file, since it stops env.
-- A list that `order` proposes has exactly the bench's folders, and selects every wanted file.
-- `order` only refuses wants if no list of the bench's folders would select them all. At least one
-  group of the lab's wants is then named. No such list would satisfy a group, but some order would
-  if any one of its wants were dropped, and some order satisfies all the wants that aren't named.
-- `pin` only says that two wants contradict each other if they name different executable files for
-  one command. The wants that aren't blamed for that, for their file or for their name can all be
-  executed, and agree on one file for each command.
-- Each name that's wanted, in the folder or planned for it gets a row of the right kind. A bench's
-  list for `pin` is its own, with the folder put first or one entry moved there.
-- Each link that `--needed` plans has the text that it would have without it.
-- That every wanted file wins on those lists, with a link or without, is checked on every run,
-  against the survey of the disk as it will be. The check is proved to miss no want and no bench.
-- A survey has a record of each interpreter that its scripts name, and of all that was asked about.
-  No lookup in it can fail, and nor can any index or sum in the program's own code.
-- Following a script's interpreters always ends, and so does making each report from a survey.
+It first makes a *survey*, which is its record of the disk, and works out its answers from that.
+The proofs hold for any survey. They don't cover making the survey, or printing the answers.
 
-The proofs start at the survey, which is the program's record of the disk, and stop before anything
-is printed. These are **only tested**:
+These are **proved**:
+- **Winners.** The winner is the first regular file on the search list that may be executed. So a
+  broken link or a file without execute permission never wins. A winner may still fail to start.
+- **Hidden copies.** Every other executable file is called hidden, once, at the first path to it.
+  Only a second path to one file is called `same`. A command hides a copy exactly when two folders
+  have different executable files for it.
+- **Differences.** `diff` shows a command exactly when two benches differ in its winning file, its
+  interpreters, or whether and why it fails to start. It groups just the benches that agree. `order`
+  and `pin` use the same test for `also changes`. Working out the interpreters is only tested.
+- **Two paths to one file.** On one disk, two lists agree on a command if the same file wins on
+  both, and env meets the same files in the same order for each name that a script asks it for. A
+  loop of links counts as a file here, since it stops env.
+- **Orders.** A list that `order` proposes has exactly the bench's folders, and every wanted file
+  wins on it.
+- **Contradictions.** `order` only refuses the wants if no list of the bench's folders meets them
+  all. It then names at least one group of wants that can't be met together, but could be without
+  any one of them. Some order meets all the wants that it doesn't name.
+- **Wants for `pin`.** Two wants are only said to contradict each other if they name different
+  executable files for one command. The wants that `pin` doesn't report can all be executed, and
+  agree on one file for each command.
+- **The plan for `pin`.** Each name that's wanted or is in the folder gets a row. Its word, such as
+  `keep` or `remove`, fits the link that's there and the link that's planned. A bench's list is its
+  own, with the folder added at the front or one entry moved there. Each link that `--needed` plans
+  has the text that it would have without `--needed`.
+- **Lookups and loops.** No lookup in the survey can fail, and nor can any index or sum in the
+  program's own code. Following a script's interpreters always ends, and so does writing a report.
+
+This is **checked on every run** of `pin`: every wanted file wins on each chosen bench's new list,
+with a link or without. The check uses a survey of the disk as it will be, and is proved to miss no
+want and no chosen bench. That it never turns down a good plan is only tested.
+
+These are **only tested**:
 - That the survey matches the disk, and that #! lines, env and loaders are followed as Linux follows
-  them. So `diff` is proved to compare what the program thinks is loaded, and not that it thinks
-  right. test/against_linux.py builds random labs, and compares the first four commands with what
-  bash, env and the kernel really do.
+  them. test/against_linux.py builds random labs, and compares `which`, `hidden`, `diff` and `order`
+  with what bash, env and the kernel really do.
 - That `pin` foresees the disk rightly, finds the folder by any path, and refuses what it should.
   test/pin_against_linux.py pins random labs, and runs each command before and after the script.
-  That no want is in two of its contradictions is compared with `order`.
+  Another test checks that `pin` pairs contradicting wants as `order` does, and names none twice.
 - That `--needed` plans no link that could be left out, and that its search for them ends. Generated
   labs are compared with a plain model, and test/pin_against_linux.py takes each link away in turn.
 - That the script makes the folder and its links, and does nothing else. test/pin_script.py runs it
