@@ -59,3 +59,63 @@ The documents allow each of these, but each could hurt a user. I saw them all.
    commands lead to each other's pins in a circle, and all three want one file. Add 2,000 wanted
    commands that each have a link to their own pin in another folder. That took 181 s, where 3,000
    of the second kind alone took 1.3 s. README.md only warns of long chains and circles.
+
+## 2027-01-07, of fa19eae
+This second review looked where the first didn't. The code is the same, so the findings above still
+stand. I found one wrong answer, on input that few labs will have, and no lost data or panic.
+
+### What I tried
+- `order` on 5,000 random benches of five or six folders, with hard, symbolic and broken links,
+  against every possible order. The proposals, `also changes`, the contradictions and their `needs`
+  lines all agreed.
+- 6,000 random #! lines, with blanks, NULs, quotes and env's options, many near the 256-byte limit,
+  against the kernel and env. Apart from README.md's limits, they only differed in how a line that
+  names no program fails.
+- 28 odd names as the working folder, the lab file and an argument, in two locales. A working folder
+  that's deleted or can't be entered, and parent folders that can't be listed or entered.
+- Static, 32-bit, shared, object and debug-only ELF files. File times far in the past and future.
+  Sparse files, of which only one of 2^63 - 1 bytes stopped the survey, with its name given.
+- Very long paths and chains of links. A script that's cut short, stale, or run with a strict umask.
+- README.md's times for `order` with up to 300 wants, and for six generations in 200 folders. They
+  hold, to within two seconds a bench.
+
+### Bugs
+**1. `pin` refuses a want that a link would reach, if the way to it is very long.**
+- Input: a folder D with a name of 200 letters holds the program l0 and the links l1 to l21. Each
+  link's text is `../D/` and the name before it. The lab has any bench, and `want cc /lab/D/l21`.
+  Run `whichtool pin LAB /lab/pins`.
+- Right answer: `link cc -> /lab/D/l21`, with exit 0. NOTES.md only has such a want reported if its
+  link wouldn't reach the file. I made the link by hand: bash ran it, and `which` and `order` said
+  that it wins. It's 22 links, and Linux follows 40.
+- What it did: "this want can't be met ... a link in this folder wouldn't reach that file", with
+  exit 1 and no plan. A want for l18 is pinned. It also refuses a want with a short path that leads
+  to a folder whose real path is over 4,095 bytes, though a link to that runs too.
+
+### For the owner to decide
+The documents allow each of these, or nearly, but each could hurt a user.
+1. **`pin` can propose a list that doesn't have FOLDER on it.** Let a bench's list end in a colon,
+   as `/lab/gen5:/lab/gen6:`, and run `pin LAB /lab/pins` from inside /lab/pins. It says
+   `use PATH=.:/lab/gen5:/lab/gen6`, with exit 0. From any other folder gen5's cc still runs, and
+   whatever is in the working folder now comes first. The only sign is the usual warning that `.` is
+   relative. Run from inside gen6, `order` also moves `.` to the front in place of gen6, and
+   `--needed` skips a command that only wins through `.`. Should a relative entry ever count?
+2. **Two Python virtual environments count as one copy.** Each has a `python` that's a link to the
+   same file, so `diff` doesn't list it. With gen6's wanted and gen5's first, `order` says `keep`,
+   with exit 0, and Python runs with gen5's environment. Links to one wrapper that uses
+   `dirname "$0"` are alike, and get `skip` from `--needed`. This is SPEC.md's rule for two paths to
+   one file, but README.md only warns of such tools under pinning.
+3. **`order` can break a command that another order would leave working.** The list is `a:c:b`. cc
+   is in a and c, and c's is wanted. All three have ld, and c's is a script whose interpreter is
+   gone. It proposes `c:a:b`, and shows that ld fails, with exit 1. On `b:c:a` both work.
+4. **The folder of links takes the umask of whoever runs the script.** With 077 it's made with mode
+   700, and the script exits with 0. Other users can't enter that, so they'd get the old copies.
+5. **The script exits with 0 when it's stale or cut short.** If the wanted file has gone since it
+   was written, it makes a broken link, and the old copy wins. Cut in the middle of `cc-12`, it
+   linked to the `cc` beside it.
+6. **Three of README.md's limits give no sign when they're met.** `pin -b a --script` changed the
+   python of bench b, which the report didn't name. `order` left out a script whose python changed,
+   since its #! line named a copy of env. And `order` proposed a compiler whose shared library is
+   missing. Each had exit 0 and no warning.
+7. **`order` doesn't warn of a new winner whose interpreters are unknown,** as with `env -S -i`. The
+   report has its `note` row, but standard error is empty, where `pin` warns. NOTES.md says that
+   both warn of each such winner.
