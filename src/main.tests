@@ -458,6 +458,45 @@ test "the first entry that will lead to the folder moves to the front" with scen
   })
 }
 
+// A relative path to the root, from any working folder that a test has.
+const up = "../../../../../../../../../../../../../../../../../../../.."
+
+test "a relative entry never stands for an absolute folder" with scenarios {
+  (own, proposed) = each(
+    ("gen1:{up}/pins", "use PATH=/pins:gen1:{up}/pins"),
+    ("{up}/pins:gen1:/pins", "use PATH=/pins:{up}/pins:gen1"),
+    ("/pins:{up}/pins", "keep PATH=/pins:{up}/pins"),
+    ("{up}/pins:gen1:", "use PATH=/pins:{up}/pins:gen1:."),
+  )
+
+  with_lab("bench a {own}\nwant cc /gen2/ld", () => {
+    expect_report("pin lab /pins {each("", "--needed")}", 0, """
+      folder /pins
+        link cc -> /gen2/ld
+      bench a
+        {proposed}
+        wanted cc
+          not found
+          wins     /pins/cc -> /gen2/ld
+      """)
+  })
+}
+
+test "any entry may stand for a relative folder" with scenarios {
+  (folder, own, first, rest) =
+    each(("pins", "gen1:./pins:", "./pins", "gen1:."), ("{up}/pins", "gen1:/pins", "/pins", "gen1"))
+
+  with_lab("bench a {own}\nwant cc /gen2/ld", () => expect_report("pin lab {folder}", 0, """
+    folder {folder}
+      link cc -> /gen2/ld
+    bench a
+      use PATH={first}:{rest}
+      wanted cc
+        not found
+        wins     {first}/cc -> /gen2/ld
+    """))
+}
+
 test "pin quotes its folder, and takes two paths to one file as one want" with scenarios {
   with_lab("bench a /gen3\nwant cc /gen1/../gen1/cc\nwant cc /gen1/cc", () => {
     expect_report("pin lab 'my pins'", 0, """
