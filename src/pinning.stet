@@ -130,6 +130,9 @@ pub fn search_list(folder: Str, folders: [Text], own: Size?) -> List<Text> {
   claim result
     == if own is some(at) { [folders[at]] + folders.without(at) } else { [Text(folder)] + folders }
 
+  // An absolute folder is searched first, whichever folder the bench's user works in.
+  claim if folder.starts_with("/") { result[0].starts_with("/") }
+
   var order = copy folders
   first = if own is some(at) { order.remove(at) } else { Text(folder) }
   order.insert(0, first)
