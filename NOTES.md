@@ -19,6 +19,7 @@
 8. No name or path, however odd, makes the script do anything but make the folder and its links. It
    never deletes or overwrites anything but a symbolic link in that folder.
 9. Each link that `pin --needed` plans has the text that it would have without `--needed`.
+10. With an absolute folder, each list that `pin` proposes begins with an absolute path to it.
 
 ## Other rules that a user would notice
 - Two paths are one file if they have the same device and inode. Identical contents aren't enough.
@@ -74,7 +75,8 @@
 - A link that's only used in some other way, as by a #! line, isn't needed. What its removal breaks
   is shown like any other change.
 - A bench's proposed list is the folder and then its own. If an entry will lead to the folder once
-  that's made, the first such entry moves to the front instead.
+  that's made, the first such entry moves to the front instead. A relative entry only counts if the
+  folder's path is relative too.
 - `was` is about today's disk and list. `wins` and `also changes` are about the proposed list, on
   the disk as it will be. The warnings cover both, and also name a loader that will be another file.
 - A want can't be pinned if its file can't be executed today, even if a planned link would mend its

@@ -125,7 +125,9 @@ fn pin(chosen: Lab, path: Str, options: PinOptions) -> Report {
   var planned = PinFolder { ..present, links: Map() }
   for name, want in pinning.first_wants(wants) { planned.links[name] = disk.absolute(want.path) }
   proposals = benches.map(bench => {
-    own = bench.folders.find_where(folder => planned.is_at(folder))
+    own = bench.folders.find_where(
+      entry => pinning.may_stand_for(entry, path) and planned.is_at(entry)
+    )
     Proposal { bench, order: pinning.search_list(path, bench.folders, own) }
   })
 

@@ -123,9 +123,14 @@ pub fn first_wants(wants: [Want]) -> Map<Text, Want> {
   firsts
 }
 
-// `own` is the position of the first entry that leads to the folder, if the bench has one.
+// A relative entry only leads to the folder from some working folders.
+pub fn may_stand_for(entry: Str, folder: Str) -> Bool {
+  entry.starts_with("/") or not folder.starts_with("/")
+}
+
+// `own` is the position of the bench's first entry that stands for the folder, if it has one.
 pub fn search_list(folder: Str, folders: [Text], own: Size?) -> List<Text> {
-  require if own is some(at) { at < folders.size }
+  proved require if own is some(at) { at < folders.size and may_stand_for(folders[at], folder) }
 
   claim result
     == if own is some(at) { [folders[at]] + folders.without(at) } else { [Text(folder)] + folders }
