@@ -78,6 +78,46 @@ test "an order that already gives the wanted copies is kept" {
   expect plan_for(["/b", "/a"], [want("cc", "/b/cc")]) == :order(["/b", "/a"])
 }
 
+// Two entries of these lists lead to /b: `here`, which is relative, and `/b`.
+fn order_with_two_entries(search_list: Str, wants_ld: Bool) -> Text {
+  for path in ["/a/cc", "/b/cc", "/a/ld", "/c/ld", "/d/make"] { make_program(path) }
+  make_link("here", "/b")
+  make_link("mirror/cc", "/b/cc")
+  folders = search_list.split(':').map(folder => Text(folder))
+  wants: List<Want> = if wants_ld { [want("ld", "/c/ld")] } else { [want("cc", "/b/cc")] }
+  :order(order) = plan_for(folders, wants) else panic("some order meets the want")
+  order.join(":")
+}
+
+test "of two entries for one folder, it's the absolute one that moves forward" {
+  (search_list, proposed) = each(
+    ("/a:here:/b", "/b:/a:here"),
+    ("/a:/b:here", "/b:/a:here"),
+    ("/a:here:/d:/b", "/b:/a:here:/d"),
+    ("/a:here:./here:/b", "/b:/a:here:./here"),
+    ("here:/a:/b", "here:/a:/b"),
+    ("/a:here:./here", "here:/a:./here"),
+    ("/a:mirror:/b", "mirror:/a:/b"),
+  )
+
+  expect order_with_two_entries(search_list, wants_ld: false) == proposed
+}
+
+test "so it is where the folder moves to keep a command that nobody asked about" {
+  make_program("/b/ar")
+  make_program("/c/ar")
+  make_program("/e/ld")
+  expect order_with_two_entries("/e:here:/c:/b", wants_ld: true) == "/b:/c:/e:here"
+}
+
+test "a relative entry keeps its turn where its folder needn't move" {
+  make_program("/e/ld")
+  (search_list, proposed) =
+    each(("here:/a:/b:/c", "here:/b:/c:/a"), ("/e:here:/c:/b", "here:/c:/e:/b"))
+
+  expect order_with_two_entries(search_list, wants_ld: true) == proposed
+}
+
 type Tool = absent | program | stale_script | link_to_first | looping_link
 data Generation { cc: Bool, py: Tool }
 

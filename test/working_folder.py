@@ -1,5 +1,5 @@
 #!/usr/bin/env python3
-"""Runs the program from inside a lab's own folders, where a relative entry looks like one of them."""
+"""Runs the program from inside a lab's folders, where a relative entry leads to one of them."""
 import os
 import shutil
 import subprocess
@@ -36,7 +36,10 @@ def check_examples():
         report = inspect(top, inside, lab, *arguments.split())
         assert f"  {row}" in report.splitlines(), report
 
-    expect("pins", "/lab/gen5:/lab/gen6:", "pin /lab/pins", "use PATH=/lab/pins:/lab/gen5:/lab/gen6:.")
+    pin = "pin /lab/pins"
+    expect("pins", "/lab/gen5:/lab/gen6:", pin, "use PATH=/lab/pins:/lab/gen5:/lab/gen6:.")
+    expect("gen6", "/lab/gen5::/lab/gen6", "order", "use PATH=/lab/gen6:/lab/gen5:.")
+    expect("gen6", ":/lab/gen5:/lab/gen6", "order", "keep PATH=.:/lab/gen5:/lab/gen6")
 
 
 check_examples()
