@@ -156,3 +156,37 @@ test "if some order meets the want and changes nothing else, so does the proposa
   expect propose(found, folders, wants) is :order(proposed)
     and (harmless.is_empty() or harmless.has(proposed))
 }
+
+data Shelf { has_cc: Bool, has_ld: Bool, has_py: Bool }
+
+test "a want that a new order meets is met from any working folder, and nothing else differs" (
+  shelves: [Shelf; 3],
+  ranks: [u8; 6],
+) {
+  // Each folder is on the list twice. `spelled_out` is the same list with no relative entry.
+  var entries = List<(u8, Text)>()
+  for at, shelf in shelves {
+    make_program("/gen{at}/only{at}")
+    if shelf.has_cc or at == 0 { make_program("/gen{at}/cc") }
+    if shelf.has_ld or at == 1 { make_program("/gen{at}/ld") }
+    if shelf.has_py { make_program("/gen{at}/py") }
+    for link in ["way{at}", "/way{at}"] { make_link(link, "/gen{at}") }
+    entries.append([(ranks[at], "way{at}"), (ranks[at + 3], "/gen{at}")])
+  }
+
+  folders = entries.sorted_by(entry => entry.0).map(entry => entry.1)
+  spelled_out = folders.map(folder => "/{folder.trim_prefix("/")}")
+  wants: List<Want> = [want("cc", "/gen0/cc"), want("ld", "/gen1/ld")]
+  :order(usual) = plan_for(spelled_out, wants) else return
+  :order(order) = plan_for(folders, wants) else panic("the lists have the same folders")
+
+  found = scan.survey(folders + spelled_out, scan.leads_of(wants))
+  expect outcome.side_effects(found, usual, found, order, []).is_empty()
+  if usual == spelled_out { expect order == folders }
+
+  elsewhere = order.filter(folder => folder.starts_with("/"))
+  for one in wants {
+    (copies, file) = (found.commands[one.command], found.paths[one.path].executable())
+    expect copies.winning_file(folders) == file or copies.winning_file(elsewhere) == file
+  }
+}
