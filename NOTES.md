@@ -59,6 +59,9 @@
   the order are kept together, the largest such group first. So no further group could be kept as
   well, though another choice might change fewer commands. After those, it keeps the interpreters
   that env finds.
+- Where `order` has to move a folder forward, for a want or to keep another command's copy, it takes
+  an absolute entry for that folder over a relative one. The relative one stays behind all that came
+  before it. A list that works as it stands is kept, even if it works through a relative entry.
 - Each want appears in at most one contradiction, and the wants that appear in none can all be met.
   Dropping one want from each contradiction may reveal another.
 - Names are quoted for bash, with `\xNN` for control characters and bytes that aren't UTF-8.

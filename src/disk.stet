@@ -16,7 +16,8 @@ import ./survey { Entry, FileId, FolderState, Target }
 const max_links = 40  // Linux follows no more than this for one path.
 pub const max_name_bytes = 255
 
-pub data Listing { state: FolderState, names: List<Text> = [] }
+// Only a folder that's there today, and can be searched, has an `id`.
+pub data Listing { state: FolderState, id: FileId? = none, names: List<Text> = [] }
 
 pub fn list_folder(folder: Str, pins: PinFolder? = none) -> Listing {
   match locate(folder, pins, follow: true) {
@@ -29,7 +30,7 @@ pub fn list_folder(folder: Str, pins: PinFolder? = none) -> Listing {
 }
 
 fn list_folder_today(folder: Str) -> Listing {
-  metadata = file_details.metadata(path_of(folder), follow: true) catch e {
+  found = file_details.metadata(path_of(folder), follow: true) catch e {
     return match e.reason {
       :denied => Listing { state: :denied }
       :invalid => Listing { state: :unresolvable }
@@ -37,15 +38,16 @@ fn list_folder_today(folder: Str) -> Listing {
     }
   }
 
-  kind = metadata?.kind else return Listing { state: :missing }
-  if kind != :folder { return Listing { state: :not_folder } }
+  metadata = found else return Listing { state: :missing }
+  if metadata.kind != :folder { return Listing { state: :not_folder } }
   if not may_execute(folder) { return Listing { state: :denied } }
 
+  id = id_of(metadata)
   names = io.list_names(path_of(folder)) catch io.Error { reason: :denied, .. } {
-    return Listing { state: :unlisted }
+    return Listing { state: :unlisted, id }
   }
 
-  Listing { state: :listed, names }
+  Listing { state: :listed, id, names }
 }
 
 pub fn entry_at(path: Str, pins: PinFolder? = none) -> Entry {

@@ -77,6 +77,45 @@ pub fn arrange_preferring(
   order
 }
 
+// If `folder` meets a demand by going ahead of some of the `earlier` folders, gives its place to
+// `twin`, and puts it back behind them. Returns none if it doesn't, or if `twin` wouldn't do.
+pub fn move_instead(
+  order: [Text],
+  demands: [Demand],
+  folder: Str,
+  twin: Str,
+  earlier: [Text],
+) -> List<Text>? {
+  claim if result is some(moved) {
+    is_permutation(moved, order) and every demand in demands {
+      if meets(order, demand) { meets(moved, demand) }
+    }
+  }
+
+  at = try order.find_where(other => other == folder)
+  last_passed = try order.find_last_where(other => earlier.has(other))
+  if last_passed <= at { return none }
+
+  has_to_move = demands.any(demand => {
+    demand.holders.has(folder)
+      and order[..at].all(other => not demand.holders.has(other) and not demand.rivals.has(other))
+      and order[at..=last_passed].any(other => demand.rivals.has(other))
+  })
+
+  if not has_to_move { return none }
+
+  var moved = copy order
+  twin_at = try order.find_where(other => other == twin)
+  moved.swap(at, twin_at)
+  displaced = moved.remove(twin_at)
+  moved.insert(if twin_at <= last_passed { last_passed } else { last_passed + 1 }, displaced)
+  if demands.all(demand => is_met(moved, demand) or not is_met(order, demand)) {
+    moved
+  } else {
+    none
+  }
+}
+
 fn is_met(order: [Text], demand: Demand) -> Bool {
   claim result == meets(order, demand)
 

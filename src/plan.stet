@@ -93,7 +93,34 @@ pub fn propose(survey: Survey, folders: [Text], wants: [Want]) -> Plan {
     return :contradictions(blamed)
   }
 
-  :order(order)
+  :order(with_absolute_moves(survey, folders, order, demands + preferences))
+}
+
+// Where `order` has to move a relative entry forward, moves an absolute entry for that folder
+// instead, since the list is to be used from other working folders too.
+fn with_absolute_moves(
+  survey: Survey,
+  folders: [Text],
+  take order: List<Text>,
+  demands: [Demand],
+) -> List<Text> {
+  claim is_permutation(result, old order)
+  claim every demand in demands {
+    if meets(old order, demand) { meets(result, demand) }
+  }
+
+  for at, folder in folders {
+    if folder.starts_with("/") { continue }
+    id = survey.folder_ids.get(folder) else continue
+    twin = folders.first_where(
+      other => other.starts_with("/") and survey.folder_ids.get(other) == id
+    ) else continue
+    if ordering.move_instead(order, demands, folder, twin, folders[..at]) is some(better) {
+      order = better
+    }
+  }
+
+  order
 }
 
 // Returns the demands that would leave every command with the copy that it has now. Those that

@@ -22,11 +22,13 @@ pub fn survey(folders: [Text], asked: [Lead], pins: PinFolder? = none) -> Survey
     every lead in asked { covers(result.commands, result.paths, lead) }
   }
 
-  var states = Map<Text, FolderState>(), holders = Map<Text, List<Text>>()
+  var states = Map<Text, FolderState>(), folder_ids = Map<Text, FileId>()
+  var holders = Map<Text, List<Text>>()
   for folder in folders {
     if states.has(folder) { continue }
     listing = disk.list_folder(folder, pins)
     states[folder] = listing.state
+    if listing.id is some(id) { folder_ids[folder] = id }
     for name in listing.names { holders.get_or_insert(name, []).push(folder) }
   }
 
@@ -59,7 +61,7 @@ pub fn survey(folders: [Text], asked: [Lead], pins: PinFolder? = none) -> Survey
     }
   }
 
-  Survey(states, commands, paths, headers)
+  Survey(states, folder_ids, commands, paths, headers)
 }
 
 // `today` is a survey of `folders`. Returns one like it, and one of `proposed` once `pins` is made.

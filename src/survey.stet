@@ -26,6 +26,7 @@ pub type Lead = command(Text) | path(Text)
 
 pub type Survey {
   pub readonly folders: Map<Text, FolderState>,
+  pub readonly folder_ids: Map<Text, FileId>,  // tells which entries lead to one folder
   pub readonly commands: Map<Text, Copies>,
   pub readonly paths: Map<Text, Entry>,  // files that are named by path, and not searched for
   pub readonly headers: Map<FileId, Header>,
@@ -83,6 +84,7 @@ pub spec fn have_same_commands(one: Survey, other: Survey) -> Bool {
 
 pub fn Survey.new(
   take folders: Map<Text, FolderState>,
+  take folder_ids: Map<Text, FileId>,
   take commands: Map<Text, Copies>,
   take paths: Map<Text, Entry>,
   take headers: Map<FileId, Header>,
@@ -90,7 +92,7 @@ pub fn Survey.new(
   proved require has_headers(commands, paths, headers)
   proved require every _, header in headers { has_interpreters(commands, paths, header) }
 
-  Survey { folders, commands, paths, headers }
+  Survey { folders, folder_ids, commands, paths, headers }
 }
 
 // Returns the file, if a search would stop at it.
