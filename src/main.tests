@@ -874,6 +874,31 @@ test "--needed counts a copy that leads through another link only if that's plan
   })
 }
 
+test "--needed only counts on a relative entry for a command that's wanted by a relative path"
+    with scenarios {
+  (search_list, wants, row) = each(
+    ("here:/gen1:/gen2", "want cc /gen2/cc", "link cc -> /gen2/cc"),
+    ("here", "want cc /gen2/cc", "link cc -> /gen2/cc"),
+    ("{up}/gen1:/gen2", "want cc /gen2/cc", "link cc -> /gen2/cc"),
+    ("here:/gen2:/gen1", "want cc /gen2/cc", "skip cc"),
+    ("here:/gen1", "want cc here/cc", "skip cc"),
+    ("here:/gen1", "want cc /gen2/cc\nwant cc here/cc", "link cc -> /gen2/cc"),
+    ("here:/gen1", "want cc here/cc\nwant cc /gen2/cc", "link cc -> WORK/here/cc"),
+  )
+
+  with_lab("bench a /gen2\nbench b {search_list}\n{wants}", () => {
+    make_link("here", "/gen2")
+    expect_needed([row.replace("WORK/here/cc", disk.absolute("here/cc"))])
+  })
+}
+
+test "so it is for a copy that leads through another command's link" with scenarios {
+  with_lab("bench a tools\nwant cc /gen1/cc\nwant gcc /gen1/cc", () => {
+    make_link("tools/cc", "/pins/gcc")
+    expect_needed(["link cc -> /gen1/cc", "link gcc -> /gen1/cc"])
+  })
+}
+
 test "--needed shows what breaks once a link that no want needs is gone" with scenarios {
   with_lab("bench a /pins:/tools\nwant py /tools/py", () => {
     make_program("/tools/py")

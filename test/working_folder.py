@@ -40,6 +40,7 @@ def check_examples():
     expect("pins", "/lab/gen5:/lab/gen6:", pin, "use PATH=/lab/pins:/lab/gen5:/lab/gen6:.")
     expect("gen6", "/lab/gen5::/lab/gen6", "order", "use PATH=/lab/gen6:/lab/gen5:.")
     expect("gen6", ":/lab/gen5:/lab/gen6", "order", "keep PATH=.:/lab/gen5:/lab/gen6")
+    expect("gen6", ":/lab/gen5:/lab/gen6", f"{pin} --needed", "link cc -> /lab/gen6/cc")
 
 
 check_examples()
