@@ -72,7 +72,8 @@
   before a relative one.
 - With `--needed`, a command gets a link only if some bench would get another file, or none, without
   it. That's judged on the proposed lists and the disk as it will be, with the other planned links.
-  So a copy that only wins through a link that's to go doesn't count.
+  So a copy that only wins through a link that's to go doesn't count. If any want for the command
+  has an absolute path, its copy also has to win with all of the bench's relative entries left out.
 - If commands' copies lead through each other's links in a circle, there may be no such plan. Then a
   command may get a link for another's sake, but none that could be left out with every want met.
 - A link that's only used in some other way, as by a #! line, isn't needed. What its removal breaks

@@ -5,9 +5,12 @@ import ./pinning { Proposal }
 import ./scan
 import ./survey { Copies, FileId, Survey }
 
+// The file that's wanted for a command, and whether any want names it by an absolute path.
+data Goal { file: FileId?, is_absolute: Bool }
+
 // A wanted command with a copy that leads through a link in the folder. That copy is only there if
 // the link is, and may be the wanted file or a rival. `holders` are the folders that have a copy.
-data Dependent { name: Text, file: FileId?, holders: List<Text>, link_text: Text }
+data Dependent { name: Text, goal: Goal, holders: List<Text>, link_text: Text }
 
 // `full` has a link for each wanted command. Returns those without which some bench would get
 // another file, or none.
@@ -28,15 +31,17 @@ pub fn links(
   var pins = PinFolder { ..full, links: Map() }, dependents = List<Dependent>()
   bare = scan.survey(proposals.flat_map(proposal => proposal.order), scan.leads_of(wants), pins)
 
+  absolute =
+    Set.of(wants.filter(want => want.path.starts_with("/")).map(want => Text(want.command)))
   for name, want in pinning.first_wants(wants) {
     copies = bare.commands[name]
-    file = pinning.file_of(today, want)
+    goal = Goal { file: pinning.file_of(today, want), is_absolute: absolute.has(name) }
     link_text = full.links[name]
-    if not wins_everywhere(copies, proposals, file) { pins.links[name] = link_text }
+    if not wins_everywhere(copies, proposals, goal) { pins.links[name] = link_text }
     if copies.by_folder.any(
       (_, entry) => entry.target is :missing and full.has_link_on(entry.path)
     ) {
-      dependents.push(Dependent { name, file, holders: copies.by_folder.keys(), link_text })
+      dependents.push(Dependent { name, goal, holders: copies.by_folder.keys(), link_text })
     }
   }
 
@@ -76,9 +81,17 @@ fn settle(edit pins: PinFolder, dependents: [Dependent], proposals: [Proposal]) 
 
 fn Dependent.is_unmet(self, pins: PinFolder, proposals: [Proposal]) -> Bool {
   not pins.links.has(@name)
-    and not wins_everywhere(scan.look_up(@name, @holders, pins), proposals, @file)
+    and not wins_everywhere(scan.look_up(@name, @holders, pins), proposals, @goal)
 }
 
-fn wins_everywhere(copies: Copies, proposals: [Proposal], file: FileId?) -> Bool {
-  proposals.all(proposal => copies.winning_file(proposal.order) == file)
+fn wins_everywhere(copies: Copies, proposals: [Proposal], goal: Goal) -> Bool {
+  proposals.all(proposal => {
+    at = copies.find_winner(proposal.order) else return false
+    folder = proposal.order[at]
+    if copies.executable_in(folder) != goal.file { return false }
+    if folder.starts_with("/") or not goal.is_absolute { return true }
+
+    // From another working folder, the relative entries may hold nothing.
+    copies.winning_file(proposal.order.filter(other => other.starts_with("/"))) == goal.file
+  })
 }
