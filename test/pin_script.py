@@ -164,9 +164,16 @@ def check_skipped_names():
         assert succeeds(removing) and snapshot() == expected
 
 
+def check_strict_umask():
+    start_lab()
+    subprocess.run([BASH], input=pin("pins", {"cc": "gen/cc"}), umask=0o077, check=True)
+    assert os.stat("pins").st_mode & 0o777 == 0o755
+
+
 check_odd_names()
 check_what_cannot_be_linked()
 check_old_links()
 check_pinned_programs_are_not_run()
 check_newcomers()
 check_skipped_names()
+check_strict_umask()
