@@ -1,8 +1,10 @@
 #!/usr/bin/env python3
 """Runs the scripts that pin writes, with odd names, and on disks that have changed since."""
+import errno
 import os
 import shlex
 import shutil
+import struct
 import subprocess
 import tempfile
 
@@ -170,10 +172,36 @@ def check_strict_umask():
     assert os.stat("pins").st_mode & 0o777 == 0o755
 
 
+def check_modes():
+    """Everyone may enter and list a new folder, and one that's there already keeps its mode."""
+    def mode_after(script, umask):
+        subprocess.run([BASH], input=script, umask=umask, check=True)
+        mode = os.stat("pins").st_mode & 0o777
+        shutil.rmtree("pins")
+        return mode
+
+    start_lab()
+    script = pin("pins", {"cc": "gen/cc"})
+    for umask in range(0o100):
+        assert mode_after(script, umask) == 0o555 | 0o222 & ~umask, oct(umask)
+        os.mkdir("pins")
+        os.chmod("pins", 0o700 | umask)
+        assert mode_after(script, 0o027) == 0o700 | umask, oct(umask)
+
+    # A parent's default ACL takes the umask's place. This one is u::rwx,g::---,o::---.
+    acl = struct.pack("<I" + "HHi" * 3, 2, 0x01, 7, -1, 0x04, 0, -1, 0x20, 0, -1)
+    try:
+        os.setxattr(".", "system.posix_acl_default", acl)
+    except OSError as error:
+        assert error.errno == errno.ENOTSUP, error
+    assert mode_after(script, 0o022) == 0o755
+
+
 check_odd_names()
 check_what_cannot_be_linked()
 check_old_links()
 check_pinned_programs_are_not_run()
 check_newcomers()
 check_skipped_names()
+check_modes()
 check_strict_umask()
