@@ -94,6 +94,8 @@
   that leads through a link in the folder.
 - The script goes by the folder's real path, and stops if that has come to lead elsewhere. It takes
   `ln` and the like from the system's own folders, and not from PATH.
+- Everyone may enter and list a folder that the script makes, and who may write it follows the
+  umask. A folder that's already there keeps its mode.
 - The script only touches the names in the report, apart from those marked `skip`, and stops at one
   that's no longer a link. If anything else has appeared in the folder, it leaves that alone, and
   fails once the links are made.

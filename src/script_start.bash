@@ -12,7 +12,10 @@ stop() {
 }
 
 enter_folder() {
-  [[ -d $1 ]] || command -p mkdir -- "$1"
+  if [[ ! -d $1 ]]; then
+    command -p mkdir -- "$1"
+    command -p chmod a+rx -- "$1"  # Every user's search has to get in.
+  fi
   cd -P -- "$1"
   [[ $PWD == "$1" ]] || stop "$1" "now leads to another folder"
 }

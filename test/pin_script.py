@@ -113,7 +113,7 @@ def check_pinned_programs_are_not_run():
     with open("gen/trap", "w") as file:
         file.write("#!/bin/sh\n: > made\n")
     os.chmod("gen/trap", 0o755)
-    wants = dict.fromkeys(["ln", "mkdir", "readlink", "rm", "zz"], "gen/trap")
+    wants = dict.fromkeys(["chmod", "ln", "mkdir", "readlink", "rm", "zz"], "gen/trap")
     search_list = f"{os.getcwd()}/pins:.:{os.environ['PATH']}"
     check_made("pins", wants, PATH=search_list)
     del wants["zz"]
