@@ -899,11 +899,20 @@ test "so it is for a copy that leads through another command's link" with scenar
   })
 }
 
-test "--needed shows what breaks once a link that no want needs is gone" with scenarios {
+test "--needed keeps the link that a wanted script's #! line names" with scenarios {
+  with_lab("bench a /pins:/tools\nwant flash /tools/flash\nwant python /tools/python", () => {
+    make_program("/tools/python")
+    make_file("/tools/flash", "#!/pins/python\n")
+    for name in ["flash", "python"] { make_link("/pins/{name}", "/tools/{name}") }
+    expect_needed(["remove flash", "keep python -> /tools/python"])
+  })
+}
+
+test "--needed shows what breaks once a link that's only a loader is gone" with scenarios {
   with_lab("bench a /pins:/tools\nwant py /tools/py", () => {
     make_program("/tools/py")
     make_link("/pins/py", "/tools/py")
-    make_file("/tools/sign", "#!/pins/py\n")
+    make_file("/tools/sign", elf_file("/pins/py"))
     expect_output("pin lab /pins --needed", 1, """
       folder /pins
         remove py
@@ -913,7 +922,6 @@ test "--needed shows what breaks once a link that no want needs is gone" with sc
           wins     /tools/py
         also changes sign
           was      /tools/sign
-            via    /pins/py -> /tools/py
           wins     /tools/sign
             via    /pins/py
             fails  /pins/py: no such file
