@@ -908,6 +908,89 @@ test "--needed keeps the link that a wanted script's #! line names" with scenari
   })
 }
 
+// py is wanted, and wins without a link. /tools/sign wins too, and has this #! line.
+fn with_signing_script(line: Str, scene: fn()) {
+  with_lab("bench a /gen1\nbench b /tools:/late:/last:/gen1\nwant py /gen1/py", () => {
+    for path in ["/bin/env", "/bin/nice", "/gen1/py", "/last/tcl"] { make_program(path) }
+    make_link("/alias", "pins")
+    make_link("/opt/python", "../alias/py")
+    make_file("/opt/inner", "#!/pins/py\n")
+    make_file("/tools/sign", "#!{line}\n")
+
+    // The shell's tcl can't start, so only env gets as far as the next.
+    make_file("/tools/tcl", "#!/gone\n")
+    make_file("/late/tcl", "#!/pins/py\n")
+    scene()
+  })
+}
+
+test "--needed plans a link that's on the way to starting any winner, by any #! path"
+    with scenarios {
+  line = each(
+    "/pins/py",
+    "/alias/./py -u",
+    "/opt/python",
+    "/opt/inner",
+    "/bin/env /pins/py",
+    "/bin/env -S/pins/py -u",
+    "/bin/env /opt/inner",
+    "/bin/env tcl",
+    "/bin/env -S -i '/pins/py'",
+    "/bin/nice /opt/python",
+  )
+
+  with_signing_script(line, () => {
+    expect_needed(["link py -> /gen1/py"])
+    make_link("/pins/py", "/gen1/py")
+    expect_needed(["keep py -> /gen1/py"])
+  })
+}
+
+test "--needed plans none for env's search, or for a script that isn't started" with scenarios {
+  line = each("/gen1/py", "/bin/env py", "/bin/env python", "/bin/nice py", "/pins/../gen1/py")
+  with_signing_script(line, () => {
+    make_link("/late/python", "/pins/py")
+    make_file("/late/sign", "#!/pins/py\n")
+    make_file("/late/plain", "#!/pins/py\n", mode: 0o644)
+    expect run_command("pin lab /pins --needed").stdout.starts_with("folder /pins\n  skip py\n")
+  })
+}
+
+test "--needed goes by the scripts that win once the links are made" with scenarios {
+  with_lab("bench a /tools\nwant py /tools/py\nwant sign /new/sign", () => {
+    make_program("/tools/py")
+    make_file("/new/sign", "#!/pins/py\n")
+    expect_needed(["link py -> /tools/py", "link sign -> /new/sign"])
+
+    make_file("/tools/sign", "#!/pins/py\n")
+    make_program("/new/sign")
+    expect_needed(["skip py", "link sign -> /new/sign"])
+  })
+}
+
+test "a link that's planned for a #! line counts for the other links" with scenarios {
+  wants = "want cc /gen1/cc\nwant py /gen1/py\nwant tcl /gen1/tcl"
+  with_lab("bench a /tools:/gen1\n{wants}", () => {
+    for path in ["/gen1/py", "/gen1/tcl"] { make_program(path) }
+    make_file("/tools/sign", "#!/pins/py\n")
+
+    // It brings about a rival to cc, and hides the script that needed tcl.
+    make_link("/tools/cc", "/pins/py")
+    make_link("/tools/flash", "/pins/py")
+    make_file("/gen1/flash", "#!/pins/tcl\n")
+    expect_needed(["link cc -> /gen1/cc", "link py -> /gen1/py", "skip tcl"])
+  })
+}
+
+test "a link stays if it hides the very script that would need it" with scenarios {
+  with_lab("bench a /tools:/gen1\nwant py /gen1/py", () => {
+    make_program("/gen1/py")
+    make_link("/tools/flash", "/pins/py")
+    make_file("/gen1/flash", "#!/pins/py\n")
+    expect_needed(["link py -> /gen1/py"])
+  })
+}
+
 test "--needed shows what breaks once a link that's only a loader is gone" with scenarios {
   with_lab("bench a /pins:/tools\nwant py /tools/py", () => {
     make_program("/tools/py")

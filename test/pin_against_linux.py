@@ -100,13 +100,31 @@ def wins(name, path, search_list):
     return bool(found) and os.path.samefile(found, path)
 
 
+def named_interpreters(search_list):
+    """Returns the interpreters that winners start through, apart from those that env finds."""
+    report = inspect(f"bench b {search_list}\n", "which", "-", *NAMES).stdout
+    rows = re.findall(r"^ +(wins|via) +(\S+)", report, re.MULTILINE)
+    pairs = zip(rows, rows[1:])
+    return {path for (_, before), (label, path) in pairs if label == "via" and before != ENV}
+
+
 def check_needed_links(wants, search_list):
-    """Each link has its usual text, and some want isn't met without it."""
-    for name in os.listdir("pins"):
-        assert os.readlink(f"pins/{name}") == os.path.abspath(wants[name]), name
-        os.rename(f"pins/{name}", "aside")
-        assert not all(wins(*want, search_list) for want in wants.items()), name
-        os.rename("aside", f"pins/{name}")
+    """A link is there, with its usual text, just if a want or a #! line would miss it."""
+    for name, path in wants.items():
+        link, text = f"pins/{name}", os.path.abspath(path)
+        is_planned = os.path.islink(link)
+        if is_planned:
+            assert os.readlink(link) == text, name
+            os.remove(link)
+
+        is_met = all(wins(*want, search_list) for want in wants.items())
+        interpreters = named_interpreters(search_list)
+        os.symlink(text, link)
+        reached = list(filter(os.path.exists, interpreters | named_interpreters(search_list)))
+        os.remove(link)
+        assert is_planned == (not is_met or not all(map(os.path.exists, reached))), name
+        if is_planned:
+            os.symlink(text, link)
 
 
 def check_pin(rng, *options):
