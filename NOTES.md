@@ -1,8 +1,8 @@
 # Notes
 
 ## Open questions
-- Should `pin --needed` report a want whose link wouldn't work, as with a 41st link, if its copy
-  wins anyway? I took it that it shouldn't, since that link isn't planned. Plain `pin` reports it.
+- Does a path in an interpreter's argument make a link needed, as in `#!/usr/bin/nice /lab/pins/py`?
+  I took it that it does, since it's a path on a #! line, and no report would show the tool break.
 
 ## Rules that must always hold
 1. No program that's found is ever run, and nothing on the disk is changed.
@@ -70,14 +70,18 @@
 - Without `--needed`, the folder is to hold one link for each wanted command, whichever benches are
   chosen. A link's text is the path in the command's first want, with the working folder's real path
   before a relative one.
-- With `--needed`, a command gets a link only if some bench would get another file, or none, without
+- With `--needed`, a command gets a link if some bench would get another file, or none, without
   it. That's judged on the proposed lists and the disk as it will be, with the other planned links.
   So a copy that only wins through a link that's to go doesn't count. If any want for the command
   has an absolute path, its copy also has to win with all of the bench's relative entries left out.
 - If commands' copies lead through each other's links in a circle, there may be no such plan. Then a
   command may get a link for another's sake, but none that could be left out with every want met.
-- A link that's only used in some other way, as by a #! line, isn't needed. What its removal breaks
-  is shown like any other change.
+- A wanted command's link is also needed if a path on a #! line leads through it, on the way to
+  starting any bench's winner, whether or not the link is there today. That includes a script that
+  env tries and would pass over. If the link would hide the very script that needs it, it's planned,
+  and so are any others that the script needed.
+- A link that's only used in some other way, as by env's search, another link or a program's loader,
+  isn't needed. What its removal breaks is shown like any other change.
 - A bench's proposed list is the folder and then its own. If an entry will lead to the folder once
   that's made, the first such entry moves to the front instead. A relative entry only counts if the
   folder's path is relative too.
@@ -88,7 +92,8 @@
 - Of the other wants, each contradicts the earliest one that names a different file for its command
   and isn't in a contradiction yet.
 - If there are no such problems, a want is still reported if its planned link wouldn't reach the
-  file, as when it would be one link more than Linux follows.
+  file, as when it would be one link more than Linux follows. `--needed` skips a command that needs
+  no link, even if its link wouldn't work.
 - The folder is refused if its path is empty, has a colon or has no parent, if it can't be listed
   and entered, or if it holds anything but symbolic links. So is a wanted path, or the folder's own,
   that leads through a link in the folder.

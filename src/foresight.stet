@@ -10,7 +10,7 @@ type Place =
   | pin(text: Text)  // a link in that folder, which wasn't to be followed
   | nowhere(Target)
 
-data Route { end: Place, meets_folder: Bool = false, follows_pin: Bool = false }
+data Route { end: Place, meets_folder: Bool = false, last_pin: Text? = none }
 
 // A folder on the way, by a path that has no links. While the walk is inside a pin folder that
 // isn't there yet, `path` and `id` are its parent's.
@@ -18,8 +18,10 @@ data Position { path: Text, id: FileId?, is_inside: Bool = false }
 
 type Sighting = folder(Position) | file(Text) | link(path: Text) | pin(text: Text) | nothing(Target)
 
-// Whether the path leads through one of this folder's links, even to nothing.
-pub fn PinFolder.has_link_on(self, path: Str) -> Bool { @walk(path, follow: true).follows_pin }
+// Returns the name of a link in this folder that the path leads through, even to nothing.
+pub fn PinFolder.link_on(self, path: Str) -> Text? { @walk(path, follow: true).last_pin }
+
+pub fn PinFolder.has_link_on(self, path: Str) -> Bool { @link_on(path) is not none }
 
 // Whether the path will lead to this folder itself.
 pub fn PinFolder.is_at(self, path: Str) -> Bool { @walk(path, follow: true).end is :pin_folder }
@@ -54,7 +56,7 @@ fn PinFolder.walk(self, path: Str, follow: Bool) -> Route {
       :link(link) => read_link(link) else return route.ending_at(:nowhere(:denied))
       :pin(pinned) if stops_at_link => return route.ending_at(:pin(pinned))
       :pin(pinned) => {
-        route.follows_pin = true
+        route.last_pin = name
         pinned
       }
     }

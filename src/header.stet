@@ -6,6 +6,7 @@ const shell_sample_size = 80  // bash looks for a NUL in at least this much of t
 
 const blank = ascii_set(" \t")
 const blank_to_env = ascii_set(" \t\r\u{b}\u{c}")
+const around_word = ascii_set(" \t'\"")
 const special_to_env = ascii_set(`'"\$#`)
 
 // Linux passes all that follows the interpreter as one argument, even if it has spaces.
@@ -55,6 +56,17 @@ pub fn is_named_env(path: Str) -> Bool { path == "env" or path.ends_with("/env")
 
 // Where coreutils is built as one program, env is a script that has this line.
 pub fn Shebang.acts_as_env(self) -> Bool { @argument == "--coreutils-prog-shebang=env" }
+
+// Any word with a slash counts as a path, since a program such as nice may start it.
+pub fn Shebang.paths(self) -> List<Text> {
+  var paths: List<Text> = [@interpreter]
+  if @env_command() is some(:path(path)) { paths.push(path) }
+  for word in (@argument else "").split_in(around_word) {
+    if word.has('/') { paths.push(word) }
+  }
+
+  paths
+}
 
 // Returns none if the interpreter isn't env.
 pub fn Shebang.env_command(self) -> EnvCommand? {

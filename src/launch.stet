@@ -93,6 +93,37 @@ pub fn follow(survey: Survey, folders: [Text], start: Entry) -> Launch {
   }
 }
 
+// Returns each #! line that's met on the way to starting any winner on this list. That includes the
+// copies that env tries and passes over.
+pub fn lines_met(survey: Survey, folders: [Text]) -> List<Shebang> {
+  var lines = List<Shebang>(), seen = Set<FileId>(), ahead = List<Target>()
+  for _, copies in survey.commands {
+    if copies.winner(folders) is some(winner) { ahead.push(winner.target) }
+  }
+
+  while ahead.pop() is some(target) {
+    invariant every other in ahead { has_header(survey.headers, other) }
+
+    file = target.executable() else continue
+    :script(line) = survey.headers[file] else continue
+    if not seen.add(file) { continue }
+
+    lines.push(line)
+    ahead.push(survey.paths[line.interpreter].target)
+    match line.env_command() {
+      some(:path(path)) => ahead.push(survey.paths[path].target)
+      some(:search(name)) => for folder in folders {
+        tried = survey.commands[name].by_folder.get(folder)?.target else continue
+        ahead.push(tried)
+        if ends_search(survey, tried) { break }
+      }
+      some(:script_itself | :unclear) | none => {}
+    }
+  }
+
+  lines
+}
+
 // The kernel's part of a launch. `last_line` is the #! line that the last interpreter obeys.
 data Exec { interpreters: List<Entry> = [], last_line: Shebang? = none, ending: Ending }
 

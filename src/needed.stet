@@ -1,9 +1,11 @@
 // Chooses the links that `pin --needed` plans.
 import ./disk { PinFolder }
+import ./header { Shebang }
 import ./lab { Want }
+import ./launch
 import ./pinning { Proposal }
 import ./scan
-import ./survey { Copies, FileId, Survey }
+import ./survey { Copies, FileId, Lead, Survey }
 
 // The file that's wanted for a command, and whether any want names it by an absolute path.
 data Goal { file: FileId?, is_absolute: Bool }
@@ -12,8 +14,16 @@ data Goal { file: FileId?, is_absolute: Bool }
 // the link is, and may be the wanted file or a rival. `holders` are the folders that have a copy.
 data Dependent { name: Text, goal: Goal, holders: List<Text>, link_text: Text }
 
+// `pins` has the links that the wants would need if the folder were empty.
+data Draft {
+  full: PinFolder,
+  pins: PinFolder,
+  dependents: List<Dependent>,
+  proposals: List<Proposal>,
+}
+
 // `full` has a link for each wanted command. Returns those without which some bench would get
-// another file, or none.
+// another file, or none, and those that a #! line leads through on the way to starting a winner.
 pub fn links(
   today: Survey,
   proposals: [Proposal],
@@ -29,7 +39,8 @@ pub fn links(
 
   // Today's disk won't do, since a copy may only win there through a link that's to go.
   var pins = PinFolder { ..full, links: Map() }, dependents = List<Dependent>()
-  bare = scan.survey(proposals.flat_map(proposal => proposal.order), scan.leads_of(wants), pins)
+  asked = scan.leads_of(wants) + scan.commands_of(today)
+  bare = scan.survey(proposals.flat_map(proposal => proposal.order), asked, pins)
 
   absolute =
     Set.of(wants.filter(want => want.path.starts_with("/")).map(want => Text(want.command)))
@@ -45,8 +56,61 @@ pub fn links(
     }
   }
 
-  settle(edit pins, dependents, proposals)
-  pins.links
+  draft = Draft { full, pins, dependents, proposals }
+  plain = draft.holding(Set())
+
+  // This saves a survey if no script, winning or not, names any further link.
+  lines = bare.headers.filter_map((_, header) => if header is :script(line) { line } else { none })
+  named = links_on(lines, full)
+  if named.all(name => plain.links.has(name)) { return plain.links }
+  draft.holding(draft.links_to_start(named, asked)).links
+}
+
+// Returns the folder with the `held` links, and those that the wants then need.
+fn Draft.holding(self, held: Set<Text>) -> PinFolder {
+  claim if succeeds {
+    every name, text in result.links {
+      @full.links.get(name) == text
+        or @pins.links.get(name) == text
+        or any one in @dependents { one.name == name and one.link_text == text }
+    }
+  }
+
+  var pins = copy @pins
+  for name, text in @full.links {
+    invariant every other, its_text in pins.links {
+      @full.links.get(other) == its_text or @pins.links.get(other) == its_text
+    }
+
+    if held.has(name) { pins.links[name] = text }
+  }
+
+  settle(edit pins, @dependents.filter(one => not held.has(one.name)), @proposals)
+  pins
+}
+
+// Returns the links that the winners start through. A link can change which scripts win, so this
+// tries the `held` ones, and then those that the winners used, until they're the same.
+fn Draft.links_to_start(self, take held: Set<Text>, asked: [Lead]) -> Set<Text> {
+  folders = @proposals.flat_map(proposal => proposal.order)
+  var tried = List<Set<Text>>(), is_circle = false
+  loop {
+    after = scan.survey(folders, asked, @holding(held))
+    lines = @proposals.flat_map(proposal => launch.lines_met(after, proposal.order))
+    var used = links_on(lines, @full)
+
+    // A link may hide the very script that needs it. To end that, none is let go any more.
+    if tried.has(held) { is_circle = true }
+    if is_circle { used.add_all(held) }
+    if used == held { return held }
+    tried.push(replace(edit held, used))
+  }
+}
+
+// Returns the names of the links that paths on these #! lines lead through.
+fn links_on(lines: [Shebang], full: PinFolder) -> Set<Text> {
+  paths = Set.of(Set.of(lines).keys().flat_map(line => line.paths()))
+  Set.of(paths.filter_map(path => full.link_on(path)))
 }
 
 // Judges each dependent by the other links, again and again until no link comes or goes.

@@ -86,7 +86,7 @@ pub fn before_and_after(
   }
 }
 
-fn commands_of(found: Survey) -> List<Lead> {
+pub fn commands_of(found: Survey) -> List<Lead> {
   claim every name, _ in found.commands { result.has(:command(name)) }
 
   found.commands.keys().map(name => Lead.command(name))
