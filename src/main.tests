@@ -674,6 +674,28 @@ test "pin's script goes by the folder's real path, and has the report's exit cod
   })
 }
 
+test "if the script comes with exit code 1, standard error says what won't start" with scenarios {
+  with_lab("bench a /tools\nbench 'b 2' /gen1\nwant flash /new/flash\nwant cc /gen1/cc", () => {
+    make_file("/new/flash", "#!/gone\n")
+    make_file("/tools/old sign", "#!/pins/old\n")
+    make_link("/pins/old", "/gen1/cc")
+
+    // The report shows neither of these as failing once the links are made.
+    make_file("/tools/stale", "#!/gone\n")
+    make_file("/tools/mended", "#!/pins/cc\n")
+
+    result = run_command("pin lab /pins --script {each("", "--needed")}")
+    expect result.exit_code == 1 and result.stdout.starts_with("#!/bin/bash\n")
+    expect result.stderr == """
+      whichtool: flash won't start on bench a: /gone: no such file
+      whichtool: 'old sign' won't start on bench a: /pins/old: no such file
+      whichtool: flash won't start on bench 'b 2': /gone: no such file
+
+      """
+    expect run_command("pin lab /pins").stderr == ""
+  })
+}
+
 test "there's no script for wants that can't be pinned" with scenarios {
   with_lab("bench a /gen1\nwant cc /gen1/cc\nwant cc /gen2/cc", () => {
     expect run_command("pin lab pins --script") == CommandResult {
