@@ -163,7 +163,7 @@ def check_pin(rng, *options):
     else:
         assert sorted(os.listdir("pins")) == sorted(wants), result
 
-    fails = False
+    failing = []
     for name in NAMES:
         (old_rows, *was), (new_rows, *now) = before[name], after[name]
         rows = shown.get(f"{'wanted' if name in wants else 'also changes'} {name}")
@@ -171,8 +171,13 @@ def check_pin(rng, *options):
             assert rows == old_rows.replace("    wins ", "    was  ") + new_rows, (name, result)
         else:
             assert rows == (new_rows if name in wants else None), (name, result)
-        fails |= "  fails  " in (rows or "")[-len(new_rows):]
-    assert result.returncode == fails, result
+        if "  fails  " in (rows or "")[-len(new_rows):]:
+            failing.append(name)
+    assert result.returncode == bool(failing), result
+
+    # With no report to show them, the script's run names just the commands that fail.
+    reasons = script.stderr.removeprefix(result.stderr).splitlines()
+    assert sorted(reason.split()[1] for reason in reasons) == failing, (script, result)
 
     # There's nothing left to do.
     lab = lab.replace(":".join(folders), search_list, 1)
