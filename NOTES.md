@@ -97,6 +97,8 @@
 - The folder is refused if its path is empty, has a colon or has no parent, if it can't be listed
   and entered, or if it holds anything but symbolic links. So is a wanted path, or the folder's own,
   that leads through a link in the folder.
+- If `--script` exits with 1 and still prints a script, standard error has a line for each bench and
+  command that the report would show failing once the links are made.
 - The script goes by the folder's real path, and stops if that has come to lead elsewhere. It takes
   `ln` and the like from the system's own folders, and not from PATH.
 - Everyone may enter and list a folder that the script makes, and who may write it follows the

@@ -150,11 +150,9 @@ fn pin(chosen: Lab, path: Str, options: PinOptions) -> Report {
 
   steps = pinning.steps(present.links, planned.links, wants)
   shown = report.pins(path, steps, before, after, proposals, wants)
-  if options.script {
-    Report { ..shown, text: script.write(planned.real_path, steps) }
-  } else {
-    shown
-  }
+  if not options.script { return shown }
+  for failure in shown.failures { io.print_error("whichtool: {failure}") }
+  Report { ..shown, text: script.write(planned.real_path, steps) }
 }
 
 // Where a script is expected, standard output may be going to a shell.

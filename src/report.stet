@@ -1,6 +1,6 @@
 // Words what a survey shows.
 import ./lab { Bench, Want }
-import ./launch
+import ./launch { Ending }
 import ./outcome
 import ./pinning { Problem, Proposal, Step }
 import ./plan
@@ -8,7 +8,8 @@ import ./quoting { quote }
 import ./survey { Copies, Entry, FolderState, Survey, have_same_commands }
 
 // `has_findings` means that something needs a person's attention, and sets the exit code.
-pub data Report { text: Text = "", has_findings: Bool = false }
+// `failures` has a line for each command that's shown not to start on a proposed list.
+pub data Report { text: Text = "", has_findings: Bool = false, failures: List<Text> = [] }
 
 // Shows each copy of the named commands, or of all of a bench's commands if none is named.
 pub fn which(survey: Survey, benches: [Bench], named: [Text]) -> Report {
@@ -90,7 +91,7 @@ pub fn orders(survey: Survey, benches: [Bench], wants: [Want]) -> Report {
   for bench in benches {
     report.add_heading(bench)
     match plan.propose(survey, bench.folders, wants) {
-      :order(order) => report.add_order(survey, bench.folders, survey, order, wants)
+      :order(order) => report.add_order(survey, bench, survey, order, wants)
       :contradictions(groups) => {
         report.has_findings = true
         for group in groups { report.add_contradiction(survey, bench.folders, group) }
@@ -127,7 +128,7 @@ pub fn pins(
 
   for proposal in proposals {
     report.add_heading(proposal.bench)
-    report.add_order(before, proposal.bench.folders, after, proposal.order, wants)
+    report.add_order(before, proposal.bench, after, proposal.order, wants)
   }
 
   report
@@ -287,10 +288,18 @@ fn Report.add_winner(edit self, label: Str, survey: Survey, name: Str, folders: 
   started = launch.follow(survey, folders, winner)
   for interpreter in started.interpreters { @add_row("  via", route(interpreter)) }
 
-  last = started.interpreters.last() else winner
+  if remark_on(started.ending, started.interpreters.last() else winner) is some(remark) {
+    @add_row(if started.ending.is_failure() { "  fails" } else { "  note" }, remark)
+  }
+}
+
+// `last` is the last file that the launch came to.
+fn remark_on(ending: Ending, last: Entry) -> Text? {
+  require if ending is :blocked { last.executable() is none }
+
   path = quote(last.path)
-  remark = match started.ending {
-    :starts => return
+  match ending {
+    :starts => none
     :blocked => "{path}: {defect(last)}"
     :not_found(sought) => "env finds no usable {quote(sought)} on this search list"
     :too_deep => "scripts are nested more deeply than Linux allows"
@@ -301,14 +310,22 @@ fn Report.add_winner(edit self, label: Str, survey: Survey, name: Str, folders: 
     :unclear_env => "what env starts is unknown, since it's given options, quotes or variables"
     :wrapped_env => "what env starts is unknown, since it's a script itself"
   }
+}
 
-  @add_row(if started.ending.is_failure() { "  fails" } else { "  note" }, remark)
+// Returns why a command's winner can't start, if there is one and it can't.
+fn failure_of(survey: Survey, name: Str, folders: [Text]) -> Text? {
+  proved require survey.commands.has(name)
+
+  winner = try survey.commands[name].winner(folders)
+  started = launch.follow(survey, folders, winner)
+  if not started.ending.is_failure() { return none }
+  remark_on(started.ending, started.interpreters.last() else winner)
 }
 
 fn Report.add_order(
   edit self,
   before: Survey,
-  current: [Text],
+  bench: Bench,
   after: Survey,
   order: [Text],
   wants: [Want],
@@ -316,15 +333,15 @@ fn Report.add_order(
   proved require every want in wants { plan.is_surveyed(before, want) }
   proved require have_same_commands(before, after)
 
-  @text.add(if order == current { "  keep" } else { "  use" })
+  @text.add(if order == bench.folders { "  keep" } else { "  use" })
   @text.add(" PATH={quote(order.join(":"))}\n")
 
   for name in Set.of(wants.map(want => Text(want.command))) {
-    @add_change("wanted", name, before, current, after, order)
+    @add_change("wanted", name, before, bench, after, order)
   }
 
-  for name in outcome.side_effects(before, current, after, order, wants) {
-    @add_change("also changes", name, before, current, after, order)
+  for name in outcome.side_effects(before, bench.folders, after, order, wants) {
+    @add_change("also changes", name, before, bench, after, order)
   }
 }
 
@@ -333,19 +350,22 @@ fn Report.add_change(
   label: Str,
   name: Str,
   before: Survey,
-  current: [Text],
+  bench: Bench,
   after: Survey,
   order: [Text],
 ) {
   proved require before.commands.has(name) and after.commands.has(name)
 
   @text.add("  {label} {quote(name)}\n")
-  if outcome.differs(before, current, after, order, name) {
-    @add_winner("was", before, name, current)
+  if outcome.differs(before, bench.folders, after, order, name) {
+    @add_winner("was", before, name, bench.folders)
   }
 
   @add_winner("wins", after, name, order)
-  if outcome.of(after, order, name).is_broken() { @has_findings = true }
+  if failure_of(after, name, order) is some(reason) {
+    @failures.push("{quote(name)} won't start on bench {quote(bench.name)}: {reason}")
+    @has_findings = true
+  }
 }
 
 fn Report.add_contradiction(edit self, survey: Survey, folders: [Text], group: [Want]) {
