@@ -197,6 +197,14 @@ def check_modes():
     assert mode_after(script, 0o022) == 0o755
 
 
+def check_deleted_copy():
+    start_lab()
+    shutil.copy(TRUE, "gen/cc-12")
+    script = pin("pins", {"cc": "gen/cc-12"})
+    os.remove("gen/cc-12")
+    assert not succeeds(script) and not os.path.lexists("pins")
+
+
 check_odd_names()
 check_what_cannot_be_linked()
 check_old_links()
@@ -205,3 +213,4 @@ check_newcomers()
 check_skipped_names()
 check_modes()
 check_strict_umask()
+check_deleted_copy()
