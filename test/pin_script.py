@@ -1,6 +1,7 @@
 #!/usr/bin/env python3
 """Runs the scripts that pin writes, with odd names, and on disks that have changed since."""
 import errno
+import itertools
 import os
 import shlex
 import shutil
@@ -36,7 +37,7 @@ def snapshot():
         for path in (f"{folder}/{name}"[2:] for name in folders + files):
             if os.path.islink(path):
                 found[path] = os.readlink(path)
-            elif os.path.isdir(path):
+            elif not os.path.isfile(path):
                 found[path] = None
             else:
                 with open(path, "rb") as file:
@@ -205,6 +206,52 @@ def check_deleted_copy():
     assert not succeeds(script) and not os.path.lexists("pins")
 
 
+def make_chain(path, length):
+    """Makes `path` lead to gen/cc through that many links."""
+    text = "cc"
+    for number in range(length - 1):
+        os.symlink(text, f"gen/hop{number}\n")
+        text = f"../gen/hop{number}\n"
+    os.symlink(text, path)
+
+
+def check_stale_scripts():
+    """Whatever a wanted file has become, its link works, or it's named and nothing is done."""
+    def link_to(text):
+        return lambda path: os.symlink(text.replace("TOP", os.getcwd()), path)
+
+    harmless = [lambda path: shutil.copy(TRUE, path), link_to("cc"), lambda p: make_chain(p, 39)]
+    harmful = [
+        lambda path: None, make_file, os.mkdir, lambda path: os.mkfifo(path, 0o755),
+        link_to("gone"), link_to("cc/"), lambda path: make_chain(path, 40),
+        # Each of these works until the script changes the folder's links.
+        link_to("../pins/old"), link_to("TOP/pins/gen/cc"), link_to("../alias/zz"),
+    ]
+    for make, step in itertools.product(harmless + harmful, ["new", "link", "keep", "relink"]):
+        start_lab()
+        os.symlink("pins", "alias")
+        shutil.copy(TRUE, "gen/cc-12")
+        wanted = f"{os.getcwd()}/gen/cc-12"
+        if step != "new":
+            os.mkdir("pins")
+            os.symlink("../gen/cc", "pins/old")
+            os.symlink("../gen", "pins/gen")
+        if step in ["keep", "relink"]:
+            os.symlink(wanted if step == "keep" else "../gen/ld", "pins/zz")
+
+        script = pin("pins", {"as": "gen/cc", "zz": "gen/cc-12"})
+        os.remove(wanted)
+        make(wanted)
+        before = snapshot()
+        result = subprocess.run([BASH], input=script, capture_output=True)
+        if make in harmless:
+            assert result.returncode == 0 and sorted(os.listdir("pins")) == ["as", "zz"], result
+            assert shutil.which("pins/as") and shutil.which("pins/zz"), step
+        else:
+            assert result.returncode == 1 and os.fsencode(wanted) in result.stderr, result.stderr
+            assert snapshot() == before, (step, result.stderr)
+
+
 check_odd_names()
 check_what_cannot_be_linked()
 check_old_links()
@@ -213,4 +260,5 @@ check_newcomers()
 check_skipped_names()
 check_modes()
 check_strict_umask()
+check_stale_scripts()
 check_deleted_copy()
