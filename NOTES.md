@@ -20,6 +20,8 @@
    never deletes or overwrites anything but a symbolic link in that folder.
 9. Each link that `pin --needed` plans has the text that it would have without `--needed`.
 10. With an absolute folder, each list that `pin` proposes begins with an absolute path to it.
+11. If the script exits with 0 having made or changed anything, the folder holds just the planned
+    links, and each leads to an executable file.
 
 ## Other rules that a user would notice
 - Two paths are one file if they have the same device and inode. Identical contents aren't enough.
@@ -101,6 +103,9 @@
   command that the report would show failing once the links are made.
 - The script goes by the folder's real path, and stops if that has come to lead elsewhere. It takes
   `ln` and the like from the system's own folders, and not from PATH.
+- Before it changes anything, the script stops at a wanted path that no longer leads to an executable
+  file, or has come to lead through a link in the folder or too many links. It can't tell if the
+  file has been replaced by another that may be executed.
 - Everyone may enter and list a folder that the script makes, and who may write it follows the
   umask. A folder that's already there keeps its mode.
 - The script only touches the names in the report, apart from those marked `skip`, and stops at one

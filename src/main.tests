@@ -664,11 +664,10 @@ test "pin's script goes by the folder's real path, and has the report's exit cod
     expect result.exit_code == exit_code and result.stdout.starts_with("#!/bin/bash\n")
     expect result.stdout.ends_with("""
 
-      enter_folder /pins
-      put_link '-c c' /gen1/cc
-      remove_link old
-      put_link sign /new/sign
-      expect_count 2
+      make_folder /pins 2 \\
+        link '-c c' /gen1/cc \\
+        remove old \\
+        link sign /new/sign
 
       """)
   })
@@ -793,10 +792,9 @@ test "--needed skips a command whose copy wins on every bench, by any path" with
       """)
     expect run_command("pin lab /pins --needed --script").stdout.ends_with("""
 
-      enter_folder /pins
-      put_link cc /gen2/cc
-      remove_link ld
-      expect_count 1
+      make_folder /pins 1 \\
+        link cc /gen2/cc \\
+        remove ld
 
       """)
   })
@@ -813,7 +811,7 @@ test "--needed puts the folder first even if it's to hold nothing" with scenario
           wins     /gen1/flash
       """)
     script = run_command("pin lab /pins --needed --script").stdout
-    expect script.ends_with("\nenter_folder /pins\nexpect_count 0\n")
+    expect script.ends_with("\nmake_folder /pins 0\n")
   })
 }
 
