@@ -252,6 +252,13 @@ def check_stale_scripts():
             assert snapshot() == before, (step, result.stderr)
 
 
+def check_cut_in_a_path():
+    start_lab()
+    shutil.copy(TRUE, "gen/cc-12")
+    script = pin("pins", {"cc": "gen/cc-12"})
+    assert not succeeds(script[:script.rindex(b"-12")]) and not os.path.lexists("pins")
+
+
 check_odd_names()
 check_what_cannot_be_linked()
 check_old_links()
@@ -262,3 +269,4 @@ check_modes()
 check_strict_umask()
 check_stale_scripts()
 check_deleted_copy()
+check_cut_in_a_path()
