@@ -259,6 +259,24 @@ def check_cut_in_a_path():
     assert not succeeds(script[:script.rindex(b"-12")]) and not os.path.lexists("pins")
 
 
+def check_every_cut():
+    """Wherever the script ends too soon, it does nothing, and runs no word that's cut in two."""
+    start_lab()
+    check_made("pins", {"keep": "gen/cc", "relink": "gen/ld", "remove": "gen/ld"})
+    wants = dict.fromkeys(["keep", "link", "relink", "}", "\n}\n"], "gen/cc")
+    script = pin("pins", wants).rstrip()
+    before = snapshot()
+    for size in range(len(script)):
+        result = subprocess.run(
+            [BASH], input=script[:size], env={"PATH": "/nowhere"}, capture_output=True)
+        assert snapshot() == before and b"not found" not in result.stderr, (size, result.stderr)
+
+        # The #! line alone is an empty script.
+        assert result.returncode != 0 or size <= len("#!/bin/bash\n"), size
+
+    assert succeeds(script) and set(os.listdir("pins")) == set(wants)
+
+
 check_odd_names()
 check_what_cannot_be_linked()
 check_old_links()
@@ -269,4 +287,5 @@ check_modes()
 check_strict_umask()
 check_stale_scripts()
 check_deleted_copy()
+check_every_cut()
 check_cut_in_a_path()
