@@ -22,6 +22,7 @@
 10. With an absolute folder, each list that `pin` proposes begins with an absolute path to it.
 11. If the script exits with 0 having made or changed anything, the folder holds just the planned
     links, and each leads to an executable file.
+12. Wherever the script is cut short, it does all of its work or none of it.
 
 ## Other rules that a user would notice
 - Two paths are one file if they have the same device and inode. Identical contents aren't enough.

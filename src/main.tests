@@ -668,6 +668,7 @@ test "pin's script goes by the folder's real path, and has the report's exit cod
         link '-c c' /gen1/cc \\
         remove old \\
         link sign /new/sign
+      }
 
       """)
   })
@@ -795,6 +796,7 @@ test "--needed skips a command whose copy wins on every bench, by any path" with
       make_folder /pins 1 \\
         link cc /gen2/cc \\
         remove ld
+      }
 
       """)
   })
@@ -811,7 +813,7 @@ test "--needed puts the folder first even if it's to hold nothing" with scenario
           wins     /gen1/flash
       """)
     script = run_command("pin lab /pins --needed --script").stdout
-    expect script.ends_with("\nmake_folder /pins 0\n")
+    expect script.ends_with("\nmake_folder /pins 0\n}\n")
   })
 }
 

@@ -7,6 +7,7 @@ const start: [u8] = embed "script_start.bash"
 
 // `folder` has to be a real path, since the script stops if it finds a link on the way.
 pub fn write(folder: Str, steps: [(Text, Step)]) -> Text {
+  // The steps are one command, since bash crashes on a block that has tens of thousands.
   count = steps.count(((_, step)) => step is :link(_) | :keep(_) | :relink(_))
   var text = "{start.utf8_lossy()}\nmake_folder {quote(folder)} {count}"
   for (name, step) in steps {
@@ -17,5 +18,5 @@ pub fn write(folder: Str, steps: [(Text, Step)]) -> Text {
     })
   }
 
-  text + "\n"
+  text + "\n}\n"  // This closes the block that `start` opens.
 }

@@ -1,8 +1,10 @@
 #!/bin/bash
+! { export LC_ALL=C; }  # Names are bytes. With the !, a copy that ends here fails.
+{
 # Makes the folder of links that `whichtool pin` planned. It may be run more than once.
+# bash reads as far as the last } before it runs any of this, so a cut copy does nothing.
 set -eu
 shopt -s dotglob nullglob
-export LC_ALL=C  # Names are bytes.
 
 # Programs are started by `command -p`, since PATH may lead to a pinned ln or rm.
 
