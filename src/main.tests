@@ -143,6 +143,32 @@ test "a program for another system can't start" with scenarios {
   })
 }
 
+test "a file that ends before its #! line names anything wins, but can't start" with scenarios {
+  with_lab("bench a /bare:/gen1", () => {
+    line = each("#!", "#! \t")
+    make_file("/bare/cc", line)
+    expect_output("which lab cc", 1, """
+      bench a
+        cc
+          wins     /bare/cc
+            fails  /bare/cc has a #! line that names no interpreter
+          hidden   /gen1/cc
+      """)
+
+    make_file("/bare/cc", "{line}\n")
+    result = run_command("which lab cc")
+    expect result.exit_code == 0 and result.stdout.contains("so a shell reads the command itself")
+
+    make_file("/bare/cc", line, mode: 0o644)
+    expect_output("which lab cc", 0, """
+      bench a
+        cc
+          skipped  /bare/cc (no execute permission)
+          wins     /gen1/cc
+      """)
+  })
+}
+
 test "which leaves out the commands that only other benches have" with scenarios {
   with_lab("bench a /gen2\nbench b /gen1", () => expect_output("which lab", 0, """
     bench a
