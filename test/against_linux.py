@@ -274,6 +274,13 @@ def check_formats(top):
         "windows": b"MZ\x90\0\3\0(",
         "macos": b"\xcf\xfa\xed\xfe\7\0\0\1(",
     }
+
+    # These #! lines name nothing, and end in each way, near the start or the end of Linux's buffer.
+    blanks = [b"", b" ", b"\t ", *(b" " * size for size in range(251, 256))]
+    endings = [b"", b"\n", b"\0", b"\0\n", b"\0" + os.fsencode(SH) + b"\n", b"\n\0"]
+    for number, (blank, ending) in enumerate(itertools.product(blanks, endings)):
+        files[f"nameless{number}"] = b"#!" + blank + ending
+
     os.makedirs(f"{top}/spare")
     for name, contents in files.items():
         with open(f"{top}/{name}", "wb") as file:
