@@ -57,6 +57,8 @@
 - A winner is said to fail if it's an ELF program whose loader can't be executed, or a binary file
   that's no ELF program at all, even where wine would start it. A loader only gets a `via` row when
   it's at fault.
+- A winner also fails if the file ends, or has a NUL, before its #! line names anything, and env
+  passes over it. If a newline or the file's 255th byte comes first, a shell reads it instead.
 - `diff` shows benches that agree together, with the paths that the first of them uses.
 - A proposed order keeps other commands' copies where the wants allow. Commands that ask the same of
   the order are kept together, the largest such group first. So no further group could be kept as

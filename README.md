@@ -220,6 +220,8 @@ These are **only tested**:
   A mistake there may stop a script that's shown as starting.
 - An ELF program is taken to start if its headers are whole and its loader may be executed. Its
   processor and libraries aren't checked, and nor are `binfmt_misc` rules.
+- A file whose first line is only `#!` is taken to be read by a shell, though bash may refuse it if
+  its second line has a NUL.
 - env is known by its name on the #! line, or at the end of that path's links. A copy or a hard link
   of another name isn't followed.
 - A line of the lab file can't be continued with a backslash. A byte that isn't UTF-8 has to be

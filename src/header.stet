@@ -15,8 +15,9 @@ pub data Shebang { interpreter: Text, argument: Text? = none, links_to_env: Bool
 pub type Header =
   | program(loader: Text?)
   | script(Shebang)
-  | no_format   // it's neither ELF nor a script with a usable #! line, but a shell would read it
-  | binary      // Linux refuses it, and so does a shell
+  | no_interpreter  // its #! line ends at a NUL or the file's end before it names anything
+  | no_format  // it's neither ELF nor a script with a usable #! line, but a shell would read it
+  | binary  // Linux refuses it, and so does a shell
   | unreadable  // it may be executed, but not read
 
 // What `#!/usr/bin/env ...` goes on to start.
@@ -41,10 +42,16 @@ pub fn parse(start: [u8]) -> Header {
   // A name that reaches the buffer's end may have been cut short, so Linux refuses it.
   name_start = buffer.skip(2, blank)
   name_end = name_start + (buffer[name_start..end].find_in(blank) else (end - name_start))
-  if name_start == name_end or name_end == size { return :no_format }
+  if name_end == size { return :no_format }
+
+  ends_with_nul = end < size - 1 and buffer[end] == 0
+
+  // Linux takes a NUL for the end of an empty name, and denies that before a shell can step in.
+  if name_start == name_end {
+    return if ends_with_nul { :no_interpreter } else { :no_format }
+  }
 
   rest = buffer[name_end..min(end, size - 1)]
-  ends_with_nul = end < size - 1 and buffer[end] == 0
   argument = if ends_with_nul { rest[rest.skip(0, blank)..] } else { rest.trim_chars(blank) }
   :script(Shebang {
     interpreter: system.decode_file_name(buffer[name_start..name_end]),

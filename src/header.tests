@@ -9,6 +9,9 @@ test parse {
   "MZ\0\n"               => :binary
   " #!/bin/sh\n"         => :no_format
   "#! \t\n/bin/sh"       => :no_format
+  "#!"                   => :no_interpreter
+  "#! \t"                => :no_interpreter
+  "#!\0/bin/sh\n"        => :no_interpreter
   "#!/bin/sh\necho hi"   => script("/bin/sh")
   "#!/bin/sh"            => script("/bin/sh")
   "#! \t/bin/sh \t\n"    => script("/bin/sh")

@@ -10,6 +10,7 @@ pub type Ending =
   | starts
   | blocked          // the last interpreter can't be executed
   | not_found(Text)  // env finds no usable command of this name
+  | no_interpreter   // the last file's #! line names none, and Linux denies it
   | too_deep
   | endless     // env leads back to a script that's already starting
   | no_format   // Linux refuses the last file, and a shell may read the script instead
@@ -24,7 +25,7 @@ pub data Launch { interpreters: List<Entry> = [], ending: Ending }
 
 pub fn Ending.is_failure(self) -> Bool {
   match self {
-    :blocked | :not_found(_) | :too_deep | :endless | :binary => true
+    :blocked | :not_found(_) | :no_interpreter | :too_deep | :endless | :binary => true
     :starts | :no_format | :unreadable | :unclear_env | :wrapped_env => false
   }
 }
@@ -33,7 +34,8 @@ pub fn Ending.is_failure(self) -> Bool {
 pub fn Ending.is_unknown(self) -> Bool {
   match self {
     :unreadable | :unclear_env | :wrapped_env => true
-    :starts | :blocked | :not_found(_) | :too_deep | :endless | :no_format | :binary => false
+    :starts | :no_format => false
+    :blocked | :not_found(_) | :no_interpreter | :too_deep | :endless | :binary => false
   }
 }
 
@@ -160,6 +162,7 @@ fn execve(survey: Survey, start: Target) -> Exec {
       // If it's a script's interpreter that's refused, a shell reads that script.
       :binary if interpreters.is_empty() => return Exec { ending: :binary }
       :binary | :no_format => return Exec { interpreters, ending: :no_format }
+      :no_interpreter => return Exec { interpreters, ending: :no_interpreter }
       :unreadable => return Exec { interpreters, ending: :unreadable }
       :script(shebang) => {
         interpreters.push(survey.paths[shebang.interpreter])
@@ -197,5 +200,6 @@ fn ends_search(survey: Survey, target: Target) -> Bool {
   claim if result { target.executable() is not none or target is :unresolvable }
 
   exec = execve(survey, target)
+  if exec.ending is :no_interpreter { return false }
   exec.ending is not :blocked or (exec.interpreters.last()?.target else target) is :unresolvable
 }

@@ -302,6 +302,7 @@ fn remark_on(ending: Ending, last: Entry) -> Text? {
     :starts => none
     :blocked => "{path}: {defect(last)}"
     :not_found(sought) => "env finds no usable {quote(sought)} on this search list"
+    :no_interpreter => "{path} has a #! line that names no interpreter"
     :too_deep => "scripts are nested more deeply than Linux allows"
     :endless => "env starts the same script over and over"
     :no_format => "{path} is neither ELF nor a #! script, so a shell reads the command itself"

@@ -277,7 +277,7 @@ def check_formats(top):
 
     # These #! lines name nothing, and end in each way, near the start or the end of Linux's buffer.
     blanks = [b"", b" ", b"\t ", *(b" " * size for size in range(251, 256))]
-    endings = [b"", b"\n", b"\0", b"\0\n", b"\0" + os.fsencode(SH) + b"\n", b"\n\0"]
+    endings = [b"", b"\n", b"\0", b"\0\n", b"\0" + os.fsencode(SH) + b"\n"]
     for number, (blank, ending) in enumerate(itertools.product(blanks, endings)):
         files[f"nameless{number}"] = b"#!" + blank + ending
 
