@@ -690,11 +690,10 @@ test "pin's script goes by the folder's real path, and has the report's exit cod
     expect result.exit_code == exit_code and result.stdout.starts_with("#!/bin/bash\n")
     expect result.stdout.ends_with("""
 
-      make_folder /pins 2 \\
-        link '-c c' /gen1/cc \\
-        remove old \\
-        link sign /new/sign
-      }
+      \{ plan_link '-c c' /gen1/cc; }
+      \{ plan_removal old; }
+      \{ plan_link sign /new/sign; }
+      \{ make_folder /pins; }
 
       """)
   })
@@ -819,10 +818,9 @@ test "--needed skips a command whose copy wins on every bench, by any path" with
       """)
     expect run_command("pin lab /pins --needed --script").stdout.ends_with("""
 
-      make_folder /pins 1 \\
-        link cc /gen2/cc \\
-        remove ld
-      }
+      \{ plan_link cc /gen2/cc; }
+      \{ plan_removal ld; }
+      \{ make_folder /pins; }
 
       """)
   })
@@ -839,7 +837,7 @@ test "--needed puts the folder first even if it's to hold nothing" with scenario
           wins     /gen1/flash
       """)
     script = run_command("pin lab /pins --needed --script").stdout
-    expect script.ends_with("\nmake_folder /pins 0\n}\n")
+    expect script.ends_with("\n\n\{ make_folder /pins; }\n")
   })
 }
 

@@ -1,5 +1,5 @@
 // Writes the bash script that makes a folder of links. Names and paths only reach it as quoted
-// arguments of make_folder in script_start.bash.
+// arguments of the functions in script_start.bash.
 import ./pinning { Step }
 import ./quoting { quote }
 
@@ -7,16 +7,16 @@ const start: [u8] = embed "script_start.bash"
 
 // `folder` has to be a real path, since the script stops if it finds a link on the way.
 pub fn write(folder: Str, steps: [(Text, Step)]) -> Text {
-  // The steps are one command, since bash crashes on a block that has tens of thousands.
-  count = steps.count(((_, step)) => step is :link(_) | :keep(_) | :relink(_))
-  var text = "{start.utf8_lossy()}\nmake_folder {quote(folder)} {count}"
+  // Each line is a block of its own. One block for them all would make bash slow to start each ln,
+  // and crash it at tens of thousands.
+  var text = "{start.utf8_lossy()}\n"
   for (name, step) in steps {
     text.add(match step {
-      :link(path) | :keep(path) | :relink(path) => " \\\n  link {quote(name)} {quote(path)}"
-      :remove => " \\\n  remove {quote(name)}"
+      :link(path) | :keep(path) | :relink(path) => "\{ plan_link {quote(name)} {quote(path)}; }\n"
+      :remove => "\{ plan_removal {quote(name)}; }\n"
       :skip => ""
     })
   }
 
-  text + "\n}\n"  // This closes the block that `start` opens.
+  text + "\{ make_folder {quote(folder)}; }\n"
 }

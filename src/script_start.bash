@@ -1,10 +1,12 @@
 #!/bin/bash
-! { export LC_ALL=C; }  # Names are bytes. With the !, a copy that ends here fails.
-{
+{ trap 'echo "whichtool: this script is cut short" >&2; exit 1' EXIT; }
 # Makes the folder of links that `whichtool pin` planned. It may be run more than once.
-# bash reads as far as the last } before it runs any of this, so a cut copy does nothing.
+# Only the last line changes anything, and bash runs nothing in braces until it has read the }. So a
+# copy that's cut short does nothing.
+{
 set -eu
 shopt -s dotglob nullglob
+export LC_ALL=C  # Names are bytes.
 
 # Programs are started by `command -p`, since PATH may lead to a pinned ln or rm.
 
@@ -17,11 +19,11 @@ expect_executable() {
   [[ -f $1 && -x $1 ]] || stop "$1" "doesn't lead to an executable file"
 }
 
-# Stops unless a link named $1, with the text $2, will work once $folder is made. A path that
-# works now may not then, so it's followed a name at a time.
+# Stops unless a link with the text $1 will work once the folder $2 is made. A path that works now
+# may not then, so it's followed a name at a time.
 expect_link_will_work() {
-  expect_executable "$2"
-  local here= rest=$2/ name text links_followed=1
+  expect_executable "$1"
+  local here= rest=$1/ name text links_followed=1
   while [[ $rest ]]; do
     name=${rest%%/*} rest=${rest#*/}
     if [[ ! -L $here/$name ]]; then
@@ -29,8 +31,8 @@ expect_link_will_work() {
       continue
     fi
 
-    [[ ! $here/ -ef $folder ]] || stop "$2" "now leads through a link in the folder"
-    ((++links_followed <= 40)) || stop "$2" "now leads through too many links"
+    [[ ! $here/ -ef $2 ]] || stop "$1" "now leads through a link in the folder"
+    ((++links_followed <= 40)) || stop "$1" "now leads through too many links"
     text=$(command -p readlink -n -- "$here/$name" && echo .)
     [[ $text != /* ]] || here=
     rest=${text%.}/$rest
@@ -70,27 +72,28 @@ expect_links() {
   for name in *; do expect_executable "$PWD/$name"; done
 }
 
-# Calls $1 for each `link NAME PATH` that follows, and $2 for each `remove NAME`.
-for_each_step() {
-  local on_link=$1 on_remove=$2
-  shift 2
-  while (($#)); do
-    if [[ $1 == link ]]; then
-      "$on_link" "$2" "$3"
-      shift 3
+# Each step is a name and its link's text, which is empty if the link is to go.
+steps=()
+plan_link() { steps+=("$1" "$2"); }
+plan_removal() { steps+=("$1" ""); }
+
+make_folder() {
+  trap - EXIT
+  local at count=0
+  for ((at = 0; at < ${#steps[@]}; at += 2)); do
+    [[ -z ${steps[at + 1]} ]] || expect_link_will_work "${steps[at + 1]}" "$1"
+  done
+
+  enter_folder "$1"
+  for ((at = 0; at < ${#steps[@]}; at += 2)); do
+    if [[ -z ${steps[at + 1]} ]]; then
+      remove_link "${steps[at]}"
     else
-      "$on_remove" "$2"
-      shift 2
+      put_link "${steps[at]}" "${steps[at + 1]}"
+      count=$((count + 1))
     fi
   done
-}
 
-# Takes the folder, the number of links that it's to hold, and the steps.
-make_folder() {
-  local folder=$1 count=$2
-  shift 2
-  for_each_step expect_link_will_work : "$@"
-  enter_folder "$folder"
-  for_each_step put_link remove_link "$@"
   expect_links "$count"
+}
 }
