@@ -96,11 +96,17 @@ pub fn follow(survey: Survey, folders: [Text], start: Entry) -> Launch {
 }
 
 // Returns each #! line that's met on the way to starting any winner on this list. That includes the
-// copies that env tries and passes over.
-pub fn lines_met(survey: Survey, folders: [Text]) -> List<Shebang> {
+// copies that env tries and passes over. `wanted` has the path of the file that's to win, for some
+// commands.
+pub fn lines_met(survey: Survey, folders: [Text], wanted: Map<Text, Text>) -> List<Shebang> {
   var lines = List<Shebang>(), seen = Set<FileId>(), ahead = List<Target>()
-  for _, copies in survey.commands {
-    if copies.winner(folders) is some(winner) { ahead.push(winner.target) }
+  for name, copies in survey.commands {
+    winner = match wanted.get(name) {
+      some(path) => survey.paths.get(path)?.target
+      none => copies.winner(folders)?.target
+    }
+
+    if winner is some(target) { ahead.push(target) }
   }
 
   while ahead.pop() is some(target) {

@@ -20,6 +20,7 @@ data Draft {
   pins: PinFolder,
   dependents: List<Dependent>,
   proposals: List<Proposal>,
+  wanted_paths: Map<Text, Text>,
 }
 
 // `full` has a link for each wanted command. Returns those without which some bench would get
@@ -56,14 +57,18 @@ pub fn links(
     }
   }
 
-  draft = Draft { full, pins, dependents, proposals }
+  wanted_paths = Map.of(wants, want => (Text(want.command), want.path))
+  draft = Draft { full, pins, dependents, proposals, wanted_paths }
   plain = draft.holding(Set())
 
-  // This saves a survey if no script, winning or not, names any further link.
+  // A link only brings in a wanted file, so `bare` has each script that could win. If none of those
+  // names a further link, no more surveys are needed. The first test is the cheaper one.
   lines = bare.headers.filter_map((_, header) => if header is :script(line) { line } else { none })
-  named = links_on(lines, full)
-  if named.all(name => plain.links.has(name)) { return plain.links }
-  draft.holding(draft.links_to_start(named, asked)).links
+  if links_on(lines, full).all(name => plain.links.has(name)) { return plain.links }
+  used = draft.links_used(bare)
+  if used.all(name => plain.links.has(name)) { return plain.links }
+
+  draft.holding(draft.links_to_start(used, asked)).links
 }
 
 // Returns the folder with the `held` links, and those that the wants then need.
@@ -95,9 +100,7 @@ fn Draft.links_to_start(self, take held: Set<Text>, asked: [Lead]) -> Set<Text> 
   folders = @proposals.flat_map(proposal => proposal.order)
   var tried = List<Set<Text>>(), is_circle = false
   loop {
-    after = scan.survey(folders, asked, @holding(held))
-    lines = @proposals.flat_map(proposal => launch.lines_met(after, proposal.order))
-    var used = links_on(lines, @full)
+    var used = @links_used(scan.survey(folders, asked, @holding(held)))
 
     // A link may hide the very script that needs it. To end that, none is let go any more.
     if tried.has(held) { is_circle = true }
@@ -105,6 +108,10 @@ fn Draft.links_to_start(self, take held: Set<Text>, asked: [Lead]) -> Set<Text> 
     if used == held { return held }
     tried.push(replace(edit held, used))
   }
+}
+
+fn Draft.links_used(self, found: Survey) -> Set<Text> {
+  links_on(@proposals.flat_map(one => launch.lines_met(found, one.order, @wanted_paths)), @full)
 }
 
 // Returns the names of the links that paths on these #! lines lead through.
