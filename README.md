@@ -135,7 +135,10 @@ When the wants change, do the same again. `relink` then marks a link that gets o
 `remove` one that isn't planned. So keep the folder for pins alone. It's refused if it holds
 anything but symbolic links, or if a wanted path leads through one of them. The script may be run
 twice, from any working folder, and stops at its first failure. It only ever replaces or deletes
-links in the folder.
+links in the folder. It fails with nothing changed if a wanted path no longer leads to an executable
+file, or if the script has been cut short. A folder that it makes can be entered and listed by
+everyone, and one that's already there keeps its mode. If `--script` exits with 1, standard error
+says which wants can't be met, or which commands won't start.
 
 **A tool may behave differently through a link** if it looks beside the path that started it, for
 its libraries, its helpers or its settings. A script that uses `dirname "$0"` looks in the folder of
@@ -152,9 +155,29 @@ folder /tmp/lab/pins
 ```
 
 `skip` marks a command whose wanted copy wins on every bench without a link. If the folder has a
-link for it, the row is `remove`. The folder is still made, and still goes first on each list. It
-serves the whole lab, so `--needed` can't be used with `-b`. Nothing holds a skipped command in
-place, so run `pin` again when a list changes or a tool is installed.
+link for it, the row is `remove`. A link is still planned if some winner starts through it by a path
+on a #! line, such as `#!/tmp/lab/pins/python`. The folder is still made, and still goes first on
+each list. It serves the whole lab, so `--needed` can't be used with `-b`. Nothing holds a skipped
+command in place, so run `pin` again when a list changes or a tool is installed.
+
+## The working folder
+An empty entry in a list, as after a final colon, is the working folder, and is shown as `.`. It and
+any other relative path start from where `whichtool` is run, but a bench's users may work anywhere.
+So an absolute FOLDER always goes first by an absolute path. Where `order` has to move one of two
+entries for a folder forward, it takes the absolute one. And `--needed` only skips a command that's
+wanted by an absolute path if it also wins without the bench's relative entries.
+
+These still depend on the working folder:
+- Every report is about the folder that it was made from. Elsewhere, a relative entry may hold other
+  copies, which can hide any command that has no link, even a skipped one.
+- `order` keeps a list that works as it stands, even if that's through a relative entry. It also
+  moves a relative entry forward if the list has no absolute one for that folder.
+- With a relative FOLDER, a list may begin with a relative path, and then the pins only apply where
+  that leads to the folder.
+- A relative wanted path names a file from here. Its link works anywhere, but `--needed` may skip
+  it because of a relative entry.
+- A relative path on a #! line is followed from here, and so is a path through `/proc/self/cwd`,
+  which counts as absolute.
 
 ## What's proved, and what's only tested
 The compiler checks that the program can't start another program or change a file.
@@ -184,8 +207,9 @@ These are **proved**:
   agree on one file for each command.
 - **The plan for `pin`.** Each name that's wanted or is in the folder gets a row. Its word, such as
   `keep` or `remove`, fits the link that's there and the link that's planned. A bench's list is its
-  own, with the folder added at the front or one entry moved there. Each link that `--needed` plans
-  has the text that it would have without `--needed`.
+  own, with the folder added at the front or one entry moved there. If FOLDER is absolute, so is the
+  list's first entry. Each link that `--needed` plans has the text that it would have without
+  `--needed`.
 - **Lookups and loops.** No lookup in the survey can fail, and nor can any index or sum in the
   program's own code. Following a script's interpreters always ends, and so does writing a report.
 
@@ -200,10 +224,14 @@ These are **only tested**:
 - That `pin` foresees the disk rightly, finds the folder by any path, and refuses what it should.
   test/pin_against_linux.py pins random labs, and runs each command before and after the script.
   Another test checks that `pin` pairs contradicting wants as `order` does, and names none twice.
-- That `--needed` plans no link that could be left out, and that its search for them ends. Generated
-  labs are compared with a plain model, and test/pin_against_linux.py takes each link away in turn.
+- That `--needed` plans each link that a #! line needs and none that could be left out, and that its
+  search for them ends. Generated labs are compared with a plain model, and
+  test/pin_against_linux.py adds and takes away each link in turn.
+- That what's proposed holds from another working folder. test/working_folder.py pins random labs
+  from inside their own folders, and another test draws lists with two entries for each folder.
 - That the script makes the folder and its links, and does nothing else. test/pin_script.py runs it
-  with hostile names, with a pinned `ln` and `rm`, and after other things have appeared.
+  with hostile names, with a pinned `ln` and `rm`, under each umask for other users, cut at each
+  byte, and after wanted files have changed or other things have appeared.
 - That what couldn't be seen isn't passed off as not being there. test/denied.py tries folders and
   files that really can't be entered, listed or read, and a simulation makes the disk fail during a
   survey.
@@ -230,9 +258,11 @@ These are **only tested**:
   a library that's found through the folder, or check that the folder may be written.
 - `--needed` slows down where wanted commands' copies lead through each other's links in the folder,
   in a long chain or a circle. With a few hundred such commands, it can take seconds, and with
-  thousands, minutes or more.
+  thousands, minutes or more. It also surveys the lab again if a #! line needs a further link.
 - The script looks at each name just before it replaces or removes it. It can't guard against a file
-  that another program puts there in that instant.
+  that another program puts there in that instant. It checks the wanted files with the rights of
+  whoever runs it, and doesn't open up the folders above FOLDER to other users.
+- A script that's cut off within its first line is empty, so it does nothing and exits with 0.
 - With 60 folders and 10,000 commands scattered among them, `order` takes about a second for each
   bench, and the others far less. With 200 folders and 50,000 commands scattered in that way, it
   takes minutes, but only seconds if they're six generations of the same packages.
