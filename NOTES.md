@@ -75,10 +75,10 @@
 - Without `--needed`, the folder is to hold one link for each wanted command, whichever benches are
   chosen. A link's text is the path in the command's first want, with the working folder's real path
   before a relative one.
-- With `--needed`, a command gets a link if some bench would get another file, or none, without
-  it. That's judged on the proposed lists and the disk as it will be, with the other planned links.
-  So a copy that only wins through a link that's to go doesn't count. If any want for the command
-  has an absolute path, its copy also has to win with all of the bench's relative entries left out.
+- With `--needed`, a command gets a link if some bench would get another file, or none, without it.
+  That's judged on the proposed lists and the disk as it will be, with the other planned links. So a
+  copy that only wins through a link that's to go doesn't count. If any want for the command has an
+  absolute path, its copy also has to win with all of the bench's relative entries left out.
 - If commands' copies lead through each other's links in a circle, there may be no such plan. Then a
   command may get a link for another's sake, but none that could be left out with every want met.
 - A wanted command's link is also needed if a path on a #! line leads through it, on the way to
@@ -106,9 +106,9 @@
   command that the report would show failing once the links are made.
 - The script goes by the folder's real path, and stops if that has come to lead elsewhere. It takes
   `ln` and the like from the system's own folders, and not from PATH.
-- Before it changes anything, the script stops at a wanted path that no longer leads to an executable
-  file, or has come to lead through a link in the folder or too many links. It can't tell if the
-  file has been replaced by another that may be executed.
+- Before it changes anything, the script stops at a wanted path that no longer leads to an
+  executable file, or has come to lead through a link in the folder or too many links. It can't tell
+  if the file has been replaced by another that may be executed.
 - Everyone may enter and list a folder that the script makes, and who may write it follows the
   umask. A folder that's already there keeps its mode.
 - The script only touches the names in the report, apart from those marked `skip`, and stops at one
