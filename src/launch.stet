@@ -95,20 +95,12 @@ pub fn follow(survey: Survey, folders: [Text], start: Entry) -> Launch {
   }
 }
 
-// Returns each #! line that's met on the way to starting any winner on this list. That includes the
-// copies that env tries and passes over. `wanted` has the path of the file that's to win, for some
-// commands.
-pub fn lines_met(survey: Survey, folders: [Text], wanted: Map<Text, Text>) -> List<Shebang> {
-  var lines = List<Shebang>(), seen = Set<FileId>(), ahead = List<Target>()
-  for name, copies in survey.commands {
-    winner = match wanted.get(name) {
-      some(path) => survey.paths.get(path)?.target
-      none => copies.winner(folders)?.target
-    }
+// Returns each #! line that's met on the way to starting any of these files, on a bench that
+// searches `folders`. That includes the copies that env tries and passes over.
+pub fn lines_met(survey: Survey, folders: [Text], take starts: List<Target>) -> List<Shebang> {
+  proved require every start in starts { has_header(survey.headers, start) }
 
-    if winner is some(target) { ahead.push(target) }
-  }
-
+  var lines = List<Shebang>(), seen = Set<FileId>(), ahead = starts
   while ahead.pop() is some(target) {
     invariant every other in ahead { has_header(survey.headers, other) }
 

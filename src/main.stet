@@ -132,7 +132,7 @@ fn pin(chosen: Lab, path: Str, options: PinOptions) -> Report {
   })
 
   if options.needed {
-    planned.links = needed.links(today, proposals, wants, planned)
+    planned.links = needed.links(today, proposals.map(proposal => proposal.order), wants, planned)
   }
 
   current = benches.flat_map(bench => bench.folders)

@@ -2,7 +2,6 @@ import system { Disk, FakeDisk, Fs }
 import unix { FileControl, FileInfo }
 import ./disk
 import ./fixtures { make_link, make_program }
-import ./lab { Bench }
 
 with Fs, Disk, FileInfo, FileControl = FakeDisk.new()
 
@@ -21,7 +20,7 @@ fn path_of(is_new: Bool) -> Text {
 // Returns which commands get a link.
 fn plan(commands: [Command]) -> List<Bool> {
   for is_new in [false, true] { make_program(path_of(is_new)) }
-  var full = disk.read_pin_folder("/pins"), wants = List<Want>()
+  var offered = disk.read_pin_folder("/pins"), wants = List<Want>()
   for at, command in commands {
     for (folder, held) in [("/a", command.in_a), ("/b", command.in_b)] {
       match held {
@@ -32,13 +31,12 @@ fn plan(commands: [Command]) -> List<Bool> {
     }
 
     wants.push(Want { command: "c{at}", path: path_of(command.wants_new), line_number: at })
-    full.links["c{at}"] = path_of(command.wants_new)
+    offered.links["c{at}"] = path_of(command.wants_new)
   }
 
   make_link("/old/c0", path_of(false))
-  proposals = orders.map(order => Proposal { bench: Bench { name: "", folders: order }, order })
-  chosen = links(scan.survey([], scan.leads_of(wants)), proposals, wants, full)
-  expect chosen.all((name, text) => full.links[name] == text)
+  chosen = links(scan.survey([], scan.leads_of(wants)), orders, wants, offered)
+  expect chosen.all((name, text) => offered.links[name] == text)
   wants.map(want => chosen.has(want.command))
 }
 
