@@ -13,6 +13,7 @@ import ./report { Report }
 import ./scan
 import ./script
 import ./survey { Lead, Survey, covers }
+import ./warnings
 
 // No program that's found is ever run, and nothing on the disk is changed.
 claim never uses programs
@@ -66,13 +67,13 @@ fn take_survey(benches: [Bench], asked: [Lead]) -> Survey {
   }
 
   result = scan.survey(benches.flat_map(bench => bench.folders), asked)
-  warn(report.folder_warnings(result))
-  warn(report.file_warnings(result))
+  warn(warnings.about_folders(result))
+  warn(warnings.about_files(result))
   result
 }
 
-fn warn(warnings: [Text]) {
-  for warning in warnings { io.print_error("whichtool: warning: {warning}") }
+fn warn(lines: [Text]) {
+  for line in lines { io.print_error("whichtool: warning: {line}") }
 }
 
 fn run(options: Options) -> Report {
@@ -90,14 +91,14 @@ fn run(options: Options) -> Report {
       benches = read_lab(file, options.benches).benches
       if benches.size < 2 { fail Refusal.nothing_to_compare }
       found = take_survey(benches, [])
-      warn(report.comparison_warnings(found, benches))
+      warn(warnings.about_comparing(found, benches.map(bench => bench.folders)))
       report.differences(found, benches)
     }
     :order(file) => {
       Lab { benches, wants } = read_lab(file, options.benches)
       if wants.is_empty() { fail Refusal.no_wants }
       found = take_survey(benches, scan.leads_of(wants))
-      warn(report.comparison_warnings(found, benches))
+      warn(warnings.about_comparing(found, benches.map(bench => bench.folders)))
       report.orders(found, benches, wants)
     }
     :pin(file, folder, pin_options) => {
@@ -143,9 +144,9 @@ fn pin(chosen: Lab, path: Str, options: PinOptions) -> Report {
     return unpinned(report.pin_problems(today, path, unreached), options)
   }
 
-  warn(report.pin_warnings(today, after))
-  pinned = proposals.map(proposal => Bench { ..proposal.bench, folders: proposal.order })
-  unknown = report.comparison_warnings(before, benches) + report.comparison_warnings(after, pinned)
+  warn(warnings.about_pinning(today, after))
+  unknown = warnings.about_comparing(before, benches.map(bench => bench.folders))
+    + warnings.about_comparing(after, proposals.map(proposal => proposal.order))
   warn(Set.of(unknown).keys())
 
   steps = pinning.steps(present.links, planned.links, wants)

@@ -1,5 +1,6 @@
 import shlex
 import system
+import ./survey { Entry }
 
 // Returns a name or a path as one word for bash. Whoever can make a file chooses its name, so a
 // line break, a terminal's escape or a byte that isn't UTF-8 is written as \xNN.
@@ -16,6 +17,13 @@ pub fn quote(name: Str) -> Text {
   }
 
   word + "'"
+}
+
+// Returns the entry's path, and each link after it.
+pub fn route(entry: Entry) -> Text {
+  var text = quote(entry.path)
+  for link in entry.links { text.add(" -> {quote(link)}") }
+  text
 }
 
 test quote {

@@ -4,8 +4,8 @@ import ./launch { Ending }
 import ./outcome
 import ./pinning { Problem, Proposal, Step }
 import ./plan
-import ./quoting { quote }
-import ./survey { Copies, Entry, FolderState, Survey, have_same_commands }
+import ./quoting { quote, route }
+import ./survey { Copies, Entry, Survey, have_same_commands }
 
 // `has_findings` means that something needs a person's attention, and sets the exit code.
 // `failures` has a line for each command that's shown not to start on a proposed list.
@@ -160,89 +160,6 @@ pub fn pin_problems(survey: Survey, folder: Str, problems: [Problem]) -> Report 
   }
 
   report
-}
-
-// Returns a line for each way in which a folder may not be searched as its owner expects.
-pub fn folder_warnings(survey: Survey) -> List<Text> {
-  var warnings = List<Text>()
-  for folder, state in survey.folders {
-    if relative_warning(folder) is some(warning) { warnings.push(warning) }
-    if folder_problem(state) is some(problem) { warnings.push("{quote(folder)} {problem}") }
-  }
-
-  warnings
-}
-
-// Returns a line for each copy, interpreter or wanted file that this user can't get to see.
-pub fn file_warnings(survey: Survey) -> List<Text> {
-  var entries = survey.commands.values().flat_map(copies => copies.by_folder.values())
-  entries.extend(survey.paths.values())
-
-  unseen = entries.filter(entry => entry.target is :denied)
-  Set.of(unseen.map(entry => "{route(entry)} is in a folder that can't be entered")).keys().sorted()
-}
-
-// Returns a line for each command that may differ between two search lists without that being seen.
-pub fn comparison_warnings(survey: Survey, benches: [Bench]) -> List<Text> {
-  claim terminates
-
-  var warnings = List<Text>()
-  for name in survey.commands.keys().sorted() {
-    if benches.any(bench => outcome.of(survey, bench.folders, name).is_unknown()) {
-      warnings.push("what {quote(name)} loads isn't fully known, so a difference may be missed")
-    }
-  }
-
-  warnings
-}
-
-// Returns the warnings that the disk will deserve once it's pinned, and doesn't today.
-pub fn pin_warnings(today: Survey, after: Survey) -> List<Text> {
-  var coming = List<Text>()
-  for folder, state in after.folders {
-    if state != today.folders.get(folder) and folder_problem(state) is some(problem) {
-      coming.push("{quote(folder)} {problem}")
-    }
-  }
-
-  known = Set.of(file_warnings(today))
-  coming.extend(file_warnings(after).filter(warning => not known.has(warning)))
-  for loader in replaced_loaders(today, after) {
-    coming.push("the loader {quote(loader)} is another file for all that use it")
-  }
-
-  added = after.folders.keys().filter(folder => not today.folders.has(folder))
-  added.filter_map(folder => relative_warning(folder))
-    + coming.map(warning => "once the links are made, {warning}")
-}
-
-// A loader that works has no row in a report, so a change to it wouldn't show there.
-fn replaced_loaders(today: Survey, after: Survey) -> Set<Text> {
-  var replaced = Set<Text>()
-  for _, header in after.headers {
-    :program(some(loader)) = header else continue
-    if today.paths.get(loader)?.executable() is some(was)
-        and after.paths[loader].executable() is some(file)
-        and file != was {
-      replaced.add(loader)
-    }
-  }
-
-  replaced
-}
-
-fn relative_warning(folder: Str) -> Text? {
-  if folder.starts_with("/") { return none }
-  "{quote(folder)} is relative, so what it holds depends on the working folder"
-}
-
-table folder_problem(state: FolderState) -> Str? {
-  :listed       => none
-  :unlisted     => "can't be listed, so only commands that are named elsewhere were looked for"
-  :missing      => "doesn't exist"
-  :not_folder   => "isn't a folder"
-  :unresolvable => "is a loop of links, or too long a name"
-  :denied       => "can't be entered by this user"
 }
 
 // A folder that's a loop of links has an entry for every command, but no copy to show.
@@ -404,13 +321,6 @@ fn Report.add_unmet(edit self, want: Want, reason: Str) {
 
 fn Report.add_want(edit self, want: Want) {
   @text.add("    line {want.line_number}: want {quote(want.command)} {quote(want.path)}\n")
-}
-
-// Returns the entry's path, and each link after it.
-fn route(entry: Entry) -> Text {
-  var text = quote(entry.path)
-  for link in entry.links { text.add(" -> {quote(link)}") }
-  text
 }
 
 fn route_and_defect(entry: Entry) -> Text {
