@@ -150,10 +150,13 @@ fn pin(chosen: Lab, path: Str, options: PinOptions) -> Report {
   warn(Set.of(unknown).keys())
 
   steps = pinning.steps(present.links, planned.links, wants)
-  shown = report.pins(path, steps, before, after, proposals, wants)
-  if not options.script { return shown }
-  for failure in shown.failures { io.print_error("whichtool: {failure}") }
-  Report { ..shown, text: script.write(planned.real_path, steps) }
+  if not options.script {
+    return report.pins(path, steps, before, after, proposals, wants)
+  }
+
+  failures = report.pin_failures(before, after, proposals, wants)
+  for failure in failures { io.print_error("whichtool: {failure}") }
+  Report { text: script.write(planned.real_path, steps), has_findings: not failures.is_empty() }
 }
 
 // Where a script is expected, standard output may be going to a shell.

@@ -10,6 +10,10 @@ pub type Outcome = not_found | runs(file: FileId, interpreters: List<FileId?>, e
 // benches that agree.
 pub data Difference { name: Text, groups: List<List<Size>> }
 
+// A bench's move from its `current` search list to `order`. Each list has a survey of its own,
+// since the disk may change too.
+pub data Change { before: read Survey, current: [Text], after: read Survey, order: [Text] }
+
 // On both lists, the command has the same winning file or none, and loads the same files to the
 // same end.
 pub spec fn agree(survey: Survey, one: [Text], other: [Text], name: Str) -> Bool {
@@ -96,41 +100,35 @@ pub fn of(survey: Survey, folders: [Text], name: Str) -> Outcome {
   :runs(file, started.interpreters.map(entry => entry.executable()), started.ending)
 }
 
-pub fn differs(before: Survey, current: [Text], after: Survey, order: [Text], name: Str) -> Bool {
-  proved require before.commands.has(name) and after.commands.has(name)
-  claim result == not is_unchanged(before, current, after, order, name)
+pub fn Change.affects(self, name: Str) -> Bool {
+  proved require @before.commands.has(name) and @after.commands.has(name)
+  claim result == not is_unchanged(@before, @current, @after, @order, name)
 
-  of(before, current, name) != of(after, order, name)
+  of(@before, @current, name) != of(@after, @order, name)
 }
 
-// Returns the commands that nobody asked about, but that a new order changes, in order of name.
-pub fn side_effects(
-  before: Survey,
-  current: [Text],
-  after: Survey,
-  order: [Text],
-  wants: [Want],
-) -> List<Text> {
-  proved require have_same_commands(before, after)
+// Returns the commands that nobody asked about, but that are affected, in order of name.
+pub fn Change.side_effects(self, wants: [Want]) -> List<Text> {
+  proved require have_same_commands(@before, @after)
   claim every name: Text {
     result.has(name)
-      == (before.commands.has(name)
+      == (@before.commands.has(name)
         and not wants.any(want => want.command == name)
-        and not is_unchanged(before, current, after, order, name))
+        and not is_unchanged(@before, @current, @after, @order, name))
   }
 
   wanted = Set.of(wants.map(want => Text(want.command)))
-  names = before.commands.keys().sorted()
+  names = @before.commands.keys().sorted()
   var changed = List<Text>()
   for at, name in names {
     invariant every other: Text {
       changed.has(other)
         == (names[..at].has(other)
           and not wanted.has(other)
-          and not is_unchanged(before, current, after, order, other))
+          and not is_unchanged(@before, @current, @after, @order, other))
     }
 
-    if not wanted.has(name) and differs(before, current, after, order, name) { changed.push(name) }
+    if not wanted.has(name) and @affects(name) { changed.push(name) }
   }
 
   changed

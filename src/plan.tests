@@ -2,7 +2,7 @@ import system { Disk, FakeDisk, Fs }
 import unix { FileControl, FileInfo }
 import ./fixtures { all_orders, make_file, make_link, make_program }
 import ./lab { CommandName }
-import ./outcome
+import ./outcome { Change }
 import ./scan
 
 with Fs, Disk, FileInfo, FileControl = FakeDisk.new()
@@ -11,6 +11,10 @@ fn want(command: CommandName, path: Str) -> Want { Want { command, path, line_nu
 
 fn plan_for(folders: [Text], wants: [Want]) -> Plan {
   propose(scan.survey(folders, scan.leads_of(wants)), folders, wants)
+}
+
+fn side_effects(found: Survey, current: [Text], order: [Text], wants: [Want]) -> List<Text> {
+  Change { before: found, current, after: found, order }.side_effects(wants)
 }
 
 fn make_two_generations() {
@@ -150,7 +154,7 @@ test "if some order meets the want and changes nothing else, so does the proposa
 
   harmless = all_orders(folders).filter(order => {
     found.commands["cc"].winner(order)?.path == "/d/cc"
-      and outcome.side_effects(found, folders, found, order, wants).is_empty()
+      and side_effects(found, folders, order, wants).is_empty()
   })
 
   expect propose(found, folders, wants) is :order(proposed)
@@ -181,7 +185,7 @@ test "a want that a new order meets is met from any working folder, and nothing 
   :order(order) = plan_for(folders, wants) else panic("the lists have the same folders")
 
   found = scan.survey(folders + spelled_out, scan.leads_of(wants))
-  expect outcome.side_effects(found, usual, found, order, []).is_empty()
+  expect side_effects(found, usual, order, []).is_empty()
   if usual == spelled_out { expect order == folders }
 
   elsewhere = order.filter(folder => folder.starts_with("/"))

@@ -1,15 +1,19 @@
 // Words what a survey shows.
 import ./lab { Bench, Want }
-import ./launch { Ending }
-import ./outcome
+import ./launch { Ending, Launch }
+import ./outcome { Change }
 import ./pinning { Problem, Proposal, Step }
 import ./plan
 import ./quoting { quote, route }
 import ./survey { Copies, Entry, Survey, have_same_commands }
 
 // `has_findings` means that something needs a person's attention, and sets the exit code.
-// `failures` has a line for each command that's shown not to start on a proposed list.
-pub data Report { text: Text = "", has_findings: Bool = false, failures: List<Text> = [] }
+pub data Report { text: Text = "", has_findings: Bool = false }
+
+// A command's winner, the interpreters that it loads, and anything that's to be said of them.
+data Start { winner: read Entry, interpreters: List<Entry>, remark: Remark? }
+
+type Remark = failure(Text) | note(Text)
 
 // Shows each copy of the named commands, or of all of a bench's commands if none is named.
 pub fn which(survey: Survey, benches: [Bench], named: [Text]) -> Report {
@@ -74,7 +78,7 @@ pub fn differences(survey: Survey, benches: [Bench]) -> Report {
     report.text.add("{quote(difference.name)}\n")
     for group in difference.groups {
       report.text.add("  on {group.map(at => quote(benches[at].name)).join(", ")}\n")
-      report.add_winner("wins", survey, difference.name, benches[group[0]].folders)
+      report.add_start("wins", start_of(survey, benches[group[0]].folders, difference.name))
     }
   }
 
@@ -91,7 +95,10 @@ pub fn orders(survey: Survey, benches: [Bench], wants: [Want]) -> Report {
   for bench in benches {
     report.add_heading(bench)
     match plan.propose(survey, bench.folders, wants) {
-      :order(order) => report.add_order(survey, bench, survey, order, wants)
+      :order(order) => {
+        change = Change { before: survey, current: bench.folders, after: survey, order }
+        report.add_change(change, wants)
+      }
       :contradictions(groups) => {
         report.has_findings = true
         for group in groups { report.add_contradiction(survey, bench.folders, group) }
@@ -128,10 +135,35 @@ pub fn pins(
 
   for proposal in proposals {
     report.add_heading(proposal.bench)
-    report.add_order(before, proposal.bench, after, proposal.order, wants)
+    change = Change { before, current: proposal.bench.folders, after, order: proposal.order }
+    report.add_change(change, wants)
   }
 
   report
+}
+
+// Returns a line for each bench and command that `pins` shows failing once the links are made.
+pub fn pin_failures(
+  before: Survey,
+  after: Survey,
+  proposals: [Proposal],
+  wants: [Want],
+) -> List<Text> {
+  proved require every want in wants { plan.is_surveyed(before, want) }
+  proved require have_same_commands(before, after)
+  claim terminates
+
+  var lines = List<Text>()
+  for proposal in proposals {
+    change = Change { before, current: proposal.bench.folders, after, order: proposal.order }
+    for (_, name) in commands_shown(change, wants) {
+      if start_of(after, proposal.order, name)?.remark is some(:failure(reason)) {
+        lines.push("{quote(name)} won't start on bench {quote(proposal.bench.name)}: {reason}")
+      }
+    }
+  }
+
+  lines
 }
 
 // Shows the wants that can't be pinned.
@@ -182,7 +214,7 @@ fn Report.add_command(edit self, survey: Survey, name: Str, folders: [Text]) {
     if not holds(survey, folder, copies) { continue }
     entry = copies.by_folder[folder]
     match copies.role(folders, at) else never {
-      :wins => @add_winner("wins", survey, name, folders)
+      :wins => @add_start("wins", start_of(survey, folders, name))
       :hidden => @add_row("hidden", route(entry))
       :same_file_as(earlier) => @add_row("same", "{route(entry)} (the file at {quote(earlier)})")
       :skipped => @add_row("skipped", route_and_defect(entry))
@@ -194,24 +226,32 @@ fn Report.add_command(edit self, survey: Survey, name: Str, folders: [Text]) {
 
 fn Report.add_not_found(edit self) { @text.add("    not found\n") }
 
-// Adds a row for the winner, one for each of its interpreters, and one for anything that goes
-// wrong.
-fn Report.add_winner(edit self, label: Str, survey: Survey, name: Str, folders: [Text]) {
-  proved require survey.commands.has(name)
+// Adds a row for the winner, one for each of its interpreters, and one for any remark.
+fn Report.add_start(edit self, label: Str, found: Start?) {
+  start = found else return @add_not_found()
+  @add_row(label, route(start.winner))
+  for interpreter in start.interpreters { @add_row("  via", route(interpreter)) }
 
-  winner = survey.commands[name].winner(folders) else return @add_not_found()
-  @add_row(label, route(winner))
-
-  started = launch.follow(survey, folders, winner)
-  for interpreter in started.interpreters { @add_row("  via", route(interpreter)) }
-
-  if remark_on(started.ending, started.interpreters.last() else winner) is some(remark) {
-    @add_row(if started.ending.is_failure() { "  fails" } else { "  note" }, remark)
+  match start.remark {
+    some(:failure(reason)) => @add_row("  fails", reason)
+    some(:note(note)) => @add_row("  note", note)
+    none => {}
   }
 }
 
+// Returns none if the command has no winner.
+fn start_of(survey: Survey, folders: [Text], name: Str) -> Start? {
+  proved require survey.commands.has(name)
+
+  winner = try survey.commands[name].winner(folders)
+  Launch { interpreters, ending } = launch.follow(survey, folders, winner)
+  remark = describe(ending, interpreters.last() else winner)
+    .map(words => if ending.is_failure() { Remark.failure(words) } else { Remark.note(words) })
+  Start { winner, interpreters, remark }
+}
+
 // `last` is the last file that the launch came to.
-fn remark_on(ending: Ending, last: Entry) -> Text? {
+fn describe(ending: Ending, last: Entry) -> Text? {
   require if ending is :blocked { last.executable() is none }
 
   path = quote(last.path)
@@ -230,60 +270,33 @@ fn remark_on(ending: Ending, last: Entry) -> Text? {
   }
 }
 
-// Returns why a command's winner can't start, if there is one and it can't.
-fn failure_of(survey: Survey, name: Str, folders: [Text]) -> Text? {
-  proved require survey.commands.has(name)
+fn Report.add_change(edit self, change: Change, wants: [Want]) {
+  proved require every want in wants { plan.is_surveyed(change.before, want) }
+  proved require have_same_commands(change.before, change.after)
 
-  winner = try survey.commands[name].winner(folders)
-  started = launch.follow(survey, folders, winner)
-  if not started.ending.is_failure() { return none }
-  remark_on(started.ending, started.interpreters.last() else winner)
-}
+  @text.add(if change.order == change.current { "  keep" } else { "  use" })
+  @text.add(" PATH={quote(change.order.join(":"))}\n")
 
-fn Report.add_order(
-  edit self,
-  before: Survey,
-  bench: Bench,
-  after: Survey,
-  order: [Text],
-  wants: [Want],
-) {
-  proved require every want in wants { plan.is_surveyed(before, want) }
-  proved require have_same_commands(before, after)
+  for (label, name) in commands_shown(change, wants) {
+    @text.add("  {label} {quote(name)}\n")
+    if change.affects(name) {
+      @add_start("was", start_of(change.before, change.current, name))
+    }
 
-  @text.add(if order == bench.folders { "  keep" } else { "  use" })
-  @text.add(" PATH={quote(order.join(":"))}\n")
-
-  for name in Set.of(wants.map(want => Text(want.command))) {
-    @add_change("wanted", name, before, bench, after, order)
-  }
-
-  for name in outcome.side_effects(before, bench.folders, after, order, wants) {
-    @add_change("also changes", name, before, bench, after, order)
+    start = start_of(change.after, change.order, name)
+    @add_start("wins", start)
+    if start?.remark is some(:failure(_)) { @has_findings = true }
   }
 }
 
-fn Report.add_change(
-  edit self,
-  label: Str,
-  name: Str,
-  before: Survey,
-  bench: Bench,
-  after: Survey,
-  order: [Text],
-) {
-  proved require before.commands.has(name) and after.commands.has(name)
+// Returns the wanted commands, and then the others that are affected, each after its label.
+fn commands_shown(change: Change, wants: [Want]) -> List<(Str, Text)> {
+  proved require every want in wants { plan.is_surveyed(change.before, want) }
+  proved require have_same_commands(change.before, change.after)
+  claim every row in result { change.before.commands.has(row.1) }
 
-  @text.add("  {label} {quote(name)}\n")
-  if outcome.differs(before, bench.folders, after, order, name) {
-    @add_winner("was", before, name, bench.folders)
-  }
-
-  @add_winner("wins", after, name, order)
-  if failure_of(after, name, order) is some(reason) {
-    @failures.push("{quote(name)} won't start on bench {quote(bench.name)}: {reason}")
-    @has_findings = true
-  }
+  Set.of(wants.map(want => Text(want.command))).map(name => ("wanted", name))
+    + change.side_effects(wants).map(name => ("also changes", name))
 }
 
 fn Report.add_contradiction(edit self, survey: Survey, folders: [Text], group: [Want]) {
