@@ -6,8 +6,7 @@ import io
 import system
 import ./disk { PinFolder, UnfitFolder }
 import ./lab { BadLine, Bench, CommandName, Lab, Want }
-import ./needed
-import ./pinning { Proposal }
+import ./pin_plan { PinPlan }
 import ./quoting { quote }
 import ./report { Report }
 import ./scan
@@ -109,61 +108,43 @@ fn run(options: Options) -> Report {
 }
 
 fn pin(chosen: Lab, path: Str, options: PinOptions) -> Report {
-  Lab { benches, wants } = chosen
-  if wants.is_empty() { fail Refusal.no_wants }
-  present = disk.read_pin_folder(path)
+  if chosen.wants.is_empty() { fail Refusal.no_wants }
+  present = read_pin_folder(path, chosen.wants)
+  today = take_survey(chosen.benches, scan.leads_of(chosen.wants))
+  match pin_plan.make(today, chosen, path, present, only_needed: options.needed) {
+    :unpinnable(problems) => {
+      reasons = report.pin_problems(today, path, problems)
+      if options.script { on_standard_error(reasons) } else { reasons }
+    }
+    :ready(pinned) => {
+      warn(warnings.about_pinning(today, pinned))
+      if options.script { as_script(present, pinned) } else { report.pins(path, pinned) }
+    }
+  }
+}
+
+// Refuses a want that leads through one of the folder's links, since those are about to change.
+fn read_pin_folder(path: Str, wants: [Want]) -> PinFolder {
+  folder = disk.read_pin_folder(path)
   for want in wants {
-    if present.has_link_on(want.path) { fail Refusal.wants_a_pin(want, path) }
+    if folder.has_link_on(want.path) { fail Refusal.wants_a_pin(want, path) }
   }
 
-  asked = scan.leads_of(wants)
-  today = take_survey(benches, asked)
-  problems = pinning.problems(today, wants)
-  if not problems.is_empty() {
-    return unpinned(report.pin_problems(today, path, problems), options)
-  }
-
-  var planned = PinFolder { ..present, links: Map() }
-  for name, want in pinning.first_wants(wants) { planned.links[name] = disk.absolute(want.path) }
-  proposals = benches.map(bench => {
-    own = bench.folders.find_where(
-      entry => pinning.may_stand_for(entry, path) and planned.is_at(entry)
-    )
-    Proposal { bench, order: pinning.search_list(path, bench.folders, own) }
-  })
-
-  if options.needed {
-    planned.links = needed.links(today, proposals.map(proposal => proposal.order), wants, planned)
-  }
-
-  current = benches.flat_map(bench => bench.folders)
-  proposed = proposals.flat_map(proposal => proposal.order)
-  (before, after) = scan.before_and_after(today, current, asked, proposed, planned)
-  unreached = pinning.unreached(today, after, proposals, wants, planned.links)
-  if not unreached.is_empty() {
-    return unpinned(report.pin_problems(today, path, unreached), options)
-  }
-
-  warn(warnings.about_pinning(today, after))
-  unknown = warnings.about_comparing(before, benches.map(bench => bench.folders))
-    + warnings.about_comparing(after, proposals.map(proposal => proposal.order))
-  warn(Set.of(unknown).keys())
-
-  steps = pinning.steps(present.links, planned.links, wants)
-  if not options.script {
-    return report.pins(path, steps, before, after, proposals, wants)
-  }
-
-  failures = report.pin_failures(before, after, proposals, wants)
-  for failure in failures { io.print_error("whichtool: {failure}") }
-  Report { text: script.write(planned.real_path, steps), has_findings: not failures.is_empty() }
+  folder
 }
 
 // Where a script is expected, standard output may be going to a shell.
-fn unpinned(take reasons: Report, options: PinOptions) -> Report {
-  if not options.script { return reasons }
+fn on_standard_error(reasons: Report) -> Report {
   io.print_error(reasons.text.trim_end())
-  Report { ..reasons, text: "" }
+  Report { has_findings: reasons.has_findings }
+}
+
+// The script takes the report's place, so standard error has to say what won't start.
+fn as_script(folder: PinFolder, pinned: PinPlan) -> Report {
+  failures = report.pin_failures(pinned)
+  for failure in failures { io.print_error("whichtool: {failure}") }
+  text = script.write(folder.real_path, pinned.steps)
+  Report { text, has_findings: not failures.is_empty() }
 }
 
 fn describe(folder: UnfitFolder) -> Text {

@@ -1,4 +1,4 @@
-// Plans a folder that holds a link to each wanted copy.
+// The rules for a folder that holds a link to each wanted copy. Nothing here looks at the disk.
 import system
 import ./disk
 import ./lab { Bench, Want }
@@ -30,6 +30,15 @@ spec fn is_real(survey: Survey, wants: [Want], problem: Problem) -> Bool {
       and one.command == other.command
       and file_of(survey, one) != file_of(survey, other)
     :out_of_reach(_) => false
+  }
+}
+
+// The survey can say what's wrong with each wanted file that can't be executed.
+pub spec fn shows_defects(survey: Survey, problems: [Problem]) -> Bool {
+  every problem in problems {
+    if problem is :cannot_execute(want) {
+      survey.paths.get(want.path) is some(entry) and entry.executable() is none
+    }
   }
 }
 

@@ -2,7 +2,8 @@
 import ./lab { Bench, Want }
 import ./launch { Ending, Launch }
 import ./outcome { Change }
-import ./pinning { Problem, Proposal, Step }
+import ./pin_plan { PinPlan }
+import ./pinning { Problem }
 import ./plan
 import ./quoting { quote, route }
 import ./survey { Copies, Entry, Survey, have_same_commands }
@@ -110,20 +111,11 @@ pub fn orders(survey: Survey, benches: [Bench], wants: [Want]) -> Report {
 }
 
 // Shows what becomes of each name in a folder of links, and all that it changes on each bench.
-pub fn pins(
-  folder: Str,
-  steps: [(Text, Step)],
-  before: Survey,
-  after: Survey,
-  proposals: [Proposal],
-  wants: [Want],
-) -> Report {
-  proved require every want in wants { plan.is_surveyed(before, want) }
-  proved require have_same_commands(before, after)
+pub fn pins(folder: Str, pinned: PinPlan) -> Report {
   claim terminates
 
   var report = Report { text: "folder {quote(folder)}\n" }
-  for (name, step) in steps {
+  for (name, step) in pinned.steps {
     report.text.add(match step {
       :link(text) => "  link {quote(name)} -> {quote(text)}\n"
       :keep(text) => "  keep {quote(name)} -> {quote(text)}\n"
@@ -133,31 +125,22 @@ pub fn pins(
     })
   }
 
-  for proposal in proposals {
+  for proposal in pinned.proposals {
     report.add_heading(proposal.bench)
-    change = Change { before, current: proposal.bench.folders, after, order: proposal.order }
-    report.add_change(change, wants)
+    report.add_change(pinned.change_for(proposal), pinned.wants)
   }
 
   report
 }
 
 // Returns a line for each bench and command that `pins` shows failing once the links are made.
-pub fn pin_failures(
-  before: Survey,
-  after: Survey,
-  proposals: [Proposal],
-  wants: [Want],
-) -> List<Text> {
-  proved require every want in wants { plan.is_surveyed(before, want) }
-  proved require have_same_commands(before, after)
+pub fn pin_failures(pinned: PinPlan) -> List<Text> {
   claim terminates
 
   var lines = List<Text>()
-  for proposal in proposals {
-    change = Change { before, current: proposal.bench.folders, after, order: proposal.order }
-    for (_, name) in commands_shown(change, wants) {
-      if start_of(after, proposal.order, name)?.remark is some(:failure(reason)) {
+  for proposal in pinned.proposals {
+    for (_, name) in commands_shown(pinned.change_for(proposal), pinned.wants) {
+      if start_of(pinned.after, proposal.order, name)?.remark is some(:failure(reason)) {
         lines.push("{quote(name)} won't start on bench {quote(proposal.bench.name)}: {reason}")
       }
     }
@@ -168,12 +151,7 @@ pub fn pin_failures(
 
 // Shows the wants that can't be pinned.
 pub fn pin_problems(survey: Survey, folder: Str, problems: [Problem]) -> Report {
-  proved require every problem in problems {
-    if problem is :cannot_execute(want) {
-      survey.paths.get(want.path) is some(entry) and entry.executable() is none
-    }
-  }
-
+  proved require pinning.shows_defects(survey, problems)
   claim terminates
 
   var report = Report { text: "folder {quote(folder)}\n", has_findings: true }

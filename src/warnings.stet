@@ -1,6 +1,7 @@
 // Words what a survey couldn't see, or what may not hold elsewhere. Each function returns lines for
 // standard error, which don't change the exit code.
 import ./outcome
+import ./pin_plan { PinPlan }
 import ./quoting { quote, route }
 import ./survey { FolderState, Survey }
 
@@ -38,8 +39,16 @@ pub fn about_comparing(survey: Survey, search_lists: [List<Text>]) -> List<Text>
   lines
 }
 
+// Returns what `pin` has to add to the warnings about today's folders and files.
+pub fn about_pinning(today: Survey, pinned: PinPlan) -> List<Text> {
+  current = pinned.proposals.map(proposal => proposal.bench.folders)
+  proposed = pinned.proposals.map(proposal => proposal.order)
+  unknown = about_comparing(pinned.before, current) + about_comparing(pinned.after, proposed)
+  about_new_disk(today, pinned.after) + Set.of(unknown).keys()
+}
+
 // Returns the warnings that the disk will deserve once it's pinned, and doesn't today.
-pub fn about_pinning(today: Survey, after: Survey) -> List<Text> {
+fn about_new_disk(today: Survey, after: Survey) -> List<Text> {
   var coming = List<Text>()
   for folder, state in after.folders {
     if state != today.folders.get(folder) and folder_problem(state) is some(problem) {
