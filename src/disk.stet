@@ -11,10 +11,10 @@ import system
 import unix { FileInfo, Metadata }
 import ./elf
 import ./header { Header, Shebang }
+import ./pathname { is_absolute, max_name_bytes, max_path_bytes }
 import ./survey { Entry, FileId, FolderState, Target }
 
 const max_links = 40  // Linux follows no more than this for one path.
-pub const max_name_bytes = 255
 
 // Only a folder that's there today, and can be searched, has an `id`.
 pub data Listing { state: FolderState, id: FileId? = none, names: List<Text> = [] }
@@ -133,7 +133,7 @@ fn links_from(path: Str, pins: PinFolder?) -> List<Text> {
     }
 
     (parent, _) = split_last(current)
-    next = if target.starts_with("/") { target } else { join(parent, target) }
+    next = if is_absolute(target) { target } else { join(parent, target) }
     current = with_real_parent(next, pins)
 
     is_repeat = current == path or links.has(current)

@@ -2,13 +2,13 @@
 import io
 import system
 import ./header { Header }
+import ./pathname { max_path_bytes }
 
 pub const magic = "\u{7f}ELF"
 
 const executable_type = 2
 const shared_type = 3  // A position-independent program has this type too.
 const loader_segment = 3
-const max_path_bytes = 4096
 
 // Where the fields are that differ between 32-bit and 64-bit files.
 table Class | word_size: Size | table_at: Size | count_at: Size | row_size: Size | size_at: Size {
@@ -33,7 +33,7 @@ fn program_in(file: io.File, start: [u8]) -> Header? {
   for row in segments.chunks(class.row_size) {
     if layout.number(row, 0, 4) != loader_segment { continue }
     size = try layout.word(row, class.size_at)
-    if size > max_path_bytes { return none }
+    if size > max_path_bytes + 1 { return none }  // The segment has the path's NUL too.
     name = try read_part(file, try layout.word(row, class.word_size), size)
     (path, some(_)) = name.cut(0) else return none
     return :program(system.decode_file_name(path))

@@ -15,6 +15,12 @@ test "a program may name a loader" {
   expect header_of(elf_file("/lib/ld.so")) == :program("/lib/ld.so")
 }
 
+test "a loader's path may have 4,095 bytes, and no more" {
+  longest = "/".repeat(4095)
+  expect header_of(elf_file(longest)) == :program(longest)
+  expect header_of(elf_file("{longest}x")) == :binary
+}
+
 test "a 32-bit program's loader is found, in either order of bytes" {
   is_big = each(false, true)
   var file = concat([magic, [1, if is_big { 2 } else { 1 }]])

@@ -2,8 +2,6 @@
 // that, so the path is walked a name at a time, and turned into one that it can be asked about.
 part of disk
 
-const max_path_bytes = 4095  // This is also the most that a link's text can have.
-
 type Place =
   | same_as(Text)  // what today's disk has at this path
   | pin_folder
@@ -107,7 +105,7 @@ fn PinFolder.look_up(self, here: Position, name: Str) -> Sighting {
 fn names_of(path: Str) -> List<Text> {
   var names = path.split('/').map(name => Text(name))
   names.reverse()
-  names.push(if path.starts_with("/") { "/" } else { "." })
+  names.push(if is_absolute(path) { "/" } else { "." })
   names
 }
 

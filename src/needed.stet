@@ -11,12 +11,13 @@ import ./disk { PinFolder }
 import ./header { Shebang }
 import ./lab { Want }
 import ./launch
+import ./pathname { is_absolute }
 import ./pinning
 import ./scan
 import ./survey { Copies, FileId, Lead, Survey, Target }
 
 // The file that a command's wants name, one of their paths to it, and whether any is absolute.
-data Goal { file: FileId?, path: Text, is_absolute: Bool }
+data Goal { file: FileId?, path: Text, has_absolute_path: Bool }
 
 // Which of the `offered` links does it take to meet the goals on each search list? An answer is a
 // set of their names. `leads` is what a survey has to cover to judge one.
@@ -59,11 +60,11 @@ pub fn links(
 fn goals_of(today: Survey, wants: [Want]) -> Map<Text, Goal> {
   claim every name, _ in result { wants.any(want => want.command == name) }
 
-  absolute =
-    Set.of(wants.filter(want => want.path.starts_with("/")).map(want => Text(want.command)))
+  absolute = Set.of(wants.filter(want => is_absolute(want.path)).map(want => Text(want.command)))
   Map.of(wants, want => {
     file = pinning.file_of(today, want)
-    (Text(want.command), Goal { file, path: want.path, is_absolute: absolute.has(want.command) })
+    has_absolute_path = absolute.has(want.command)
+    (Text(want.command), Goal { file, path: want.path, has_absolute_path })
   })
 }
 

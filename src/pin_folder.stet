@@ -23,7 +23,7 @@ pub fn read_pin_folder(path: Str) -> PinFolder {
 
 // Puts the working folder before a relative path.
 pub fn absolute(path: Str) -> Text {
-  if path.starts_with("/") { path } else { join(io.real_path(path_of(".")), path) }
+  if is_absolute(path) { path } else { join(io.real_path(path_of(".")), path) }
 }
 
 fn find_pin_folder(path: Str) -> PinFolder {

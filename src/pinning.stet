@@ -1,7 +1,7 @@
 // The rules for a folder that holds a link to each wanted copy. Nothing here looks at the disk.
 import system
-import ./disk
 import ./lab { Bench, Want }
+import ./pathname { is_absolute, max_name_bytes }
 import ./survey { FileId, Survey }
 
 // What becomes of one name in the folder. Each text is the one that the link is to have. `skip` is
@@ -60,7 +60,7 @@ pub fn file_of(survey: Survey, want: Want) -> FileId? { survey.paths.get(want.pa
 
 pub fn is_link_name(name: Str) -> Bool {
   bytes = system.encode_file_name(name) else return false
-  name != "." and name != ".." and bytes.size <= disk.max_name_bytes
+  name != "." and name != ".." and bytes.size <= max_name_bytes
 }
 
 // Returns the problems in order of their first lines. No want is in two of them.
@@ -134,7 +134,7 @@ pub fn first_wants(wants: [Want]) -> Map<Text, Want> {
 
 // A relative entry only leads to the folder from some working folders.
 pub fn may_stand_for(entry: Str, folder: Str) -> Bool {
-  entry.starts_with("/") or not folder.starts_with("/")
+  is_absolute(entry) or not is_absolute(folder)
 }
 
 // `own` is the position of the bench's first entry that stands for the folder, if it has one.

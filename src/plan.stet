@@ -4,6 +4,7 @@ part lemmas/plan
 import ./lab { Want }
 import ./launch
 import ./ordering { Demand, meets }
+import ./pathname { is_absolute }
 import ./survey { Copies, FileId, Survey }
 
 pub type Plan = order(List<Text>) | contradictions(List<List<Want>>)
@@ -110,11 +111,10 @@ fn with_absolute_moves(
   }
 
   for at, folder in folders {
-    if folder.starts_with("/") { continue }
+    if is_absolute(folder) { continue }
     id = survey.folder_ids.get(folder) else continue
-    twin = folders.first_where(
-      other => other.starts_with("/") and survey.folder_ids.get(other) == id
-    ) else continue
+    twin = folders.first_where(other => is_absolute(other) and survey.folder_ids.get(other) == id)
+      else continue
     if ordering.move_instead(order, demands, folder, twin, folders[..at]) is some(better) {
       order = better
     }

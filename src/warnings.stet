@@ -1,6 +1,7 @@
 // Words what a survey couldn't see, or what may not hold elsewhere. Each function returns lines for
 // standard error, which don't change the exit code.
 import ./outcome
+import ./pathname { is_absolute }
 import ./pin_plan { PinPlan }
 import ./quoting { quote, route }
 import ./survey { FolderState, Survey }
@@ -83,7 +84,7 @@ fn replaced_loaders(today: Survey, after: Survey) -> Set<Text> {
 }
 
 fn relative_warning(folder: Str) -> Text? {
-  if folder.starts_with("/") { return none }
+  if is_absolute(folder) { return none }
   "{quote(folder)} is relative, so what it holds depends on the working folder"
 }
 

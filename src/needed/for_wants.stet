@@ -86,9 +86,9 @@ fn Goal.is_met_on_all(self, search_lists: [List<Text>], copies: Copies) -> Bool 
     at = copies.find_winner(folders) else return false
     folder = folders[at]
     if copies.executable_in(folder) != @file { return false }
-    if folder.starts_with("/") or not @is_absolute { return true }
+    if is_absolute(folder) or not @has_absolute_path { return true }
 
     // From another working folder, the relative entries may hold nothing.
-    copies.winning_file(folders.filter(other => other.starts_with("/"))) == @file
+    copies.winning_file(folders.filter(other => is_absolute(other))) == @file
   })
 }
