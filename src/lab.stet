@@ -26,6 +26,13 @@ pub table Mistake | message: Str {
 
 pub data BadLine { line_number: Int, mistake: Mistake }
 
+// Returns each command once, in the order of their first wants.
+pub fn wanted_commands(wants: [Want]) -> Set<Text> {
+  claim every name: Text { result.has(name) == wants.any(want => want.command == name) }
+
+  Set.of(wants.map(want => Text(want.command)))
+}
+
 // The file needn't be UTF-8, since a folder's name needn't be.
 pub fn parse(contents: [u8]) -> Lab {
   var lab = Lab {}

@@ -60,7 +60,7 @@ pub fn links(
 fn goals_of(today: Survey, wants: [Want]) -> Map<Text, Goal> {
   claim every name, _ in result { wants.any(want => want.command == name) }
 
-  absolute = Set.of(wants.filter(want => is_absolute(want.path)).map(want => Text(want.command)))
+  absolute = lab.wanted_commands(wants.filter(want => is_absolute(want.path)))
   Map.of(wants, want => {
     file = pinning.file_of(today, want)
     has_absolute_path = absolute.has(want.command)

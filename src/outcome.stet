@@ -117,7 +117,7 @@ pub fn Change.side_effects(self, wants: [Want]) -> List<Text> {
         and not is_unchanged(@before, @current, @after, @order, name))
   }
 
-  wanted = Set.of(wants.map(want => Text(want.command)))
+  wanted = lab.wanted_commands(wants)
   names = @before.commands.keys().sorted()
   var changed = List<Text>()
   for at, name in names {

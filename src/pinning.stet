@@ -211,7 +211,7 @@ pub fn steps(
     }
   }
 
-  names = Set.of(planned.keys() + present.keys() + wants.map(want => Text(want.command)))
+  names = Set.of(planned.keys() + present.keys() + lab.wanted_commands(wants).keys())
   names.keys().sorted().map(name => (name, step_for(present.get(name), planned.get(name))))
 }
 

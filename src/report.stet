@@ -273,7 +273,7 @@ fn commands_shown(change: Change, wants: [Want]) -> List<(Str, Text)> {
   proved require have_same_commands(change.before, change.after)
   claim every row in result { change.before.commands.has(row.1) }
 
-  Set.of(wants.map(want => Text(want.command))).map(name => ("wanted", name))
+  lab.wanted_commands(wants).map(name => ("wanted", name))
     + change.side_effects(wants).map(name => ("also changes", name))
 }
 
