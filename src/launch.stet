@@ -112,11 +112,7 @@ pub fn lines_met(survey: Survey, folders: [Text], take starts: List<Target>) -> 
     ahead.push(survey.paths[line.interpreter].target)
     match line.env_command() {
       some(:path(path)) => ahead.push(survey.paths[path].target)
-      some(:search(name)) => for folder in folders {
-        tried = survey.commands[name].by_folder.get(folder)?.target else continue
-        ahead.push(tried)
-        if ends_search(survey, tried) { break }
-      }
+      some(:search(name)) => ahead.append(execvp_tries(survey, folders, name))
       some(:script_itself | :unclear) | none => {}
     }
   }
@@ -172,25 +168,52 @@ fn execve(survey: Survey, start: Target) -> Exec {
   }
 }
 
-// env searches with execvp, which isn't how a shell searches.
+// Returns the copy that env ends up with. It searches with execvp, and not as a shell does.
 pub fn execvp_choice(survey: Survey, folders: [Text], name: Str) -> Entry? {
   proved require survey.commands.has(name)
   claim if result is some(entry) { has_header(survey.headers, entry.target) }
   claim result?.target == env_target(survey, folders, name)
 
+  at = try find_execvp_stop(survey, folders, name)
+  survey.commands[name].by_folder[folders[at]]
+}
+
+// Returns the copies that env passes over, and then any that it ends up with.
+fn execvp_tries(survey: Survey, folders: [Text], name: Str) -> List<Target> {
+  proved require survey.commands.has(name)
+  claim every target in result { has_header(survey.headers, target) }
+
+  copies = survey.commands[name]
+  stop = find_execvp_stop(survey, folders, name)
+  searched = if stop is some(at) { folders[..=at] } else { folders }
+  searched.filter_map(folder => copies.by_folder.get(folder)?.target)
+}
+
+// Returns the position of the folder whose copy ends the search.
+fn find_execvp_stop(survey: Survey, folders: [Text], name: Str) -> Size? {
+  proved require survey.commands.has(name)
+  claim if result is some(at) {
+    at < folders.size
+      and survey.commands[name].by_folder.get(folders[at]) is some(entry)
+      and entry.target == env_target(survey, folders, name)
+  } else {
+    env_target(survey, folders, name) is none
+  }
+
+  copies = survey.commands[name]
   for at, folder in folders {
     invariant env_target(survey, folders[..at], name) is none
 
     proof env_keeps_its_choice(survey, folders, name, at + 1)
-    entry = survey.commands[name].by_folder.get(folder) else continue
-    if ends_search(survey, entry.target) { return entry }
+    entry = copies.by_folder.get(folder) else continue
+    if ends_search(survey, entry.target) { return at }
   }
 
   none
 }
 
-// execvp tries each copy, and moves on if that or its interpreter is missing or forbidden. Any
-// other failure, as from a loop of links, ends the search.
+// execvp tries each copy, and moves on if Linux answers that something is missing or forbidden. Any
+// other answer ends the search, even if it's a failure.
 fn ends_search(survey: Survey, target: Target) -> Bool {
   proved require has_header(survey.headers, target)
   claim never panics
@@ -198,6 +221,11 @@ fn ends_search(survey: Survey, target: Target) -> Bool {
   claim if result { target.executable() is not none or target is :unresolvable }
 
   exec = execve(survey, target)
-  if exec.ending is :no_interpreter { return false }
-  exec.ending is not :blocked or (exec.interpreters.last()?.target else target) is :unresolvable
+  match exec.ending {
+    // A file that can't be executed is missing or forbidden, unless it's behind a loop of links.
+    :blocked => (exec.interpreters.last()?.target else target) is :unresolvable
+    // Linux takes the empty name for the interpreter's, and answers "permission denied" for it.
+    :no_interpreter => false
+    else => true
+  }
 }
