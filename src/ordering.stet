@@ -77,8 +77,12 @@ pub fn arrange_preferring(
   order
 }
 
-// If `folder` meets a demand by going ahead of some of the `earlier` folders, gives its place to
-// `twin`, and puts it back behind them. Returns none if it doesn't, or if `twin` wouldn't do.
+// If `folder` has gone ahead of some of the `earlier` folders to meet a demand, gives its place to
+// `twin`, and puts it back behind them. Returns none if it hasn't, or if `twin` wouldn't do.
+//
+// Say that a bench's list is /old:.:/misc:/new, where . is /new, and /new has to come before /old.
+// `arrange` gives .:/old:/misc:/new, which only works from /new. With `.` as the folder and /new as
+// its twin, this makes that /new:/old:.:/misc.
 pub fn move_instead(
   order: [Text],
   demands: [Demand],
@@ -96,24 +100,38 @@ pub fn move_instead(
   last_passed = try order.find_last_where(other => earlier.has(other))
   if last_passed <= at { return none }
 
-  has_to_move = demands.any(demand => {
-    demand.holders.has(folder)
-      and order[..at].all(other => not demand.holders.has(other) and not demand.rivals.has(other))
-      and order[at..=last_passed].any(other => demand.rivals.has(other))
-  })
+  var ahead = copy order[..at], passed = copy order[at + 1..=last_passed]
+  var behind = copy order[last_passed + 1..]
+  prove order == ahead + [Text(folder)] + passed + behind
+  if not demands.any(demand => needs_to_pass(demand, ahead, folder, passed)) { return none }
 
-  if not has_to_move { return none }
+  has_twin =
+    take_out(edit ahead, twin) or take_out(edit passed, twin) or take_out(edit behind, twin)
+  if not has_twin { return none }
 
-  var moved = copy order
-  twin_at = try order.find_where(other => other == twin)
-  moved.swap(at, twin_at)
-  displaced = moved.remove(twin_at)
-  moved.insert(if twin_at <= last_passed { last_passed } else { last_passed + 1 }, displaced)
-  if demands.all(demand => is_met(moved, demand) or not is_met(order, demand)) {
-    moved
+  moved = ahead + [Text(twin)] + passed + [Text(folder)] + behind
+  loses_a_demand = demands.any(demand => not is_met(moved, demand) and is_met(order, demand))
+  if loses_a_demand { none } else { moved }
+}
+
+// Whether it's `folder` that meets the demand, and it does so by coming before one of `passed`.
+fn needs_to_pass(demand: Demand, ahead: [Text], folder: Str, passed: [Text]) -> Bool {
+  demand.holders.has(folder)
+    and ahead.all(other => not demand.holders.has(other) and not demand.rivals.has(other))
+    and passed.any(other => demand.rivals.has(other))
+}
+
+// Returns whether the folder was there.
+fn take_out(edit folders: List<Text>, folder: Str) -> Bool {
+  claim if result {
+    is_permutation(folders + [Text(folder)], old folders)
   } else {
-    none
+    folders == old folders
   }
+
+  at = folders.find_where(other => other == folder) else return false
+  _ = folders.remove(at)
+  true
 }
 
 fn is_met(order: [Text], demand: Demand) -> Bool {

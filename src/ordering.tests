@@ -100,3 +100,16 @@ test "a preference is given up only if it can't be met with those before it" (
 
   expect order == all_orders(four).first_where(other => satisfies(other, accepted))
 }
+
+test "a twin takes the place of a folder that went ahead, and that goes back" {
+  // a came before b, but b or its twin d has to come before a.
+  demands = [demand("bd", "a")]
+  (order, moved) = each(("bacd", "dabc"), ("bdac", "dabc"), ("cbad", "cdab"))
+  expect move_instead(letters(order), demands, "b", "d", letters("a")) == letters(moved)
+}
+
+test "a folder stays if it passed nothing for a demand, or if its twin wouldn't do" {
+  (holders, rivals, earlier) = each(("bd", "a", ""), ("bd", "c", "a"), ("b", "a", "a"))
+  expect move_instead(letters("bacd"), [demand(holders, rivals)], "b", "d", letters(earlier))
+    is none
+}
