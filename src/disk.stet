@@ -80,7 +80,7 @@ fn open_if_allowed(path: Str) -> io.File? {
   file_details.open_regular_file(path_of(path)) catch io.Error { reason: :denied, .. } {
     // A link is also refused if the disk fails while it's examined, so try the file's own path.
     file_details.open_regular_file(path_of(io.real_path(path_of(path)))) catch e {
-      if is_out_of_reach(e) { return none }
+      if is_fault_of_path(e) { return none }
       fail e
     }
   }
@@ -154,7 +154,7 @@ fn read_link(path: Str) -> Text? {
     if file_details.metadata(path_of(path), follow: false)?.kind != :link { return none }
     system.decode_file_name(file_details.link_target(path_of(path)))
   } catch e {
-    if is_out_of_reach(e) { return none }
+    if is_fault_of_path(e) { return none }
     fail e
   }
 }
@@ -165,7 +165,7 @@ fn with_real_parent(path: Str, pins: PinFolder?) -> Text {
   if name.is_empty() { return path }
   real_parent = match locate(parent, pins, follow: true) {
     :same_as(path_today) => io.real_path(path_of(path_today)) catch e {
-      if is_out_of_reach(e) { return path }
+      if is_fault_of_path(e) { return path }
       fail e
     }
     :pin_folder => (pins else never).real_path
@@ -175,7 +175,8 @@ fn with_real_parent(path: Str, pins: PinFolder?) -> Text {
   join(real_parent, name)
 }
 
-fn is_out_of_reach(failure: io.Error) -> Bool {
+// Whether it's the path that leads nowhere for this user, and not the disk that has failed.
+fn is_fault_of_path(failure: io.Error) -> Bool {
   failure.reason is :missing | :not_folder | :denied | :invalid
 }
 

@@ -4,8 +4,8 @@ part of disk
 // A folder that isn't there yet is known by the one that it will be made in.
 pub type Site = existing(FileId) | vacant(parent: FileId, name: Text)
 
-// `path` is as the user wrote it. `links` has each link's text, by its name.
-pub data PinFolder { path: Text, real_path: Text, site: Site, links: Map<Text, Text> = Map() }
+// `links` has each link's text, by its name.
+pub data PinFolder { real_path: Text, site: Site, links: Map<Text, Text> = Map() }
 
 pub type Unfit =
   | empty_path
@@ -35,7 +35,7 @@ fn find_pin_folder(path: Str) -> PinFolder {
   if listing.state is not :listed { fail Unfit.unusable }
   :found(id, _, _) = target_today(path) else fail Unfit.unusable
 
-  var folder = PinFolder { path, real_path: io.real_path(path_of(path)), site: :existing(id) }
+  var folder = PinFolder { real_path: io.real_path(path_of(path)), site: :existing(id) }
   for name in listing.names {
     folder.links[name] = read_link(join(path, name)) else fail Unfit.holds(name)
   }
@@ -56,5 +56,5 @@ fn vacant_folder(path: Str) -> PinFolder {
   if metadata.kind != :folder { fail Unfit.no_parent }
 
   real_path = join(io.real_path(path_of(parent)), name)
-  PinFolder { path, real_path, site: :vacant(id_of(metadata), name) }
+  PinFolder { real_path, site: :vacant(id_of(metadata), name) }
 }

@@ -16,7 +16,7 @@ pub type Problem =
   | cannot_execute(Want)
   | bad_name(Want)  // no link can have its command's name
   | contradiction(Want, Want)
-  | out_of_reach(Want)  // its link wouldn't lead to its file
+  | unreached(Want)  // its link wouldn't lead to its file
 
 // The wants are the lab's, and what's said of them is so.
 spec fn is_real(survey: Survey, wants: [Want], problem: Problem) -> Bool {
@@ -29,7 +29,7 @@ spec fn is_real(survey: Survey, wants: [Want], problem: Problem) -> Bool {
       and can_link(survey, other)
       and one.command == other.command
       and file_of(survey, one) != file_of(survey, other)
-    :out_of_reach(_) => false
+    :unreached(_) => false
   }
 }
 
@@ -49,7 +49,7 @@ spec fn can_link(survey: Survey, want: Want) -> Bool {
 spec fn is_blamed(problems: [Problem], want: Want) -> Bool {
   any problem in problems {
     match problem {
-      :cannot_execute(blamed) | :bad_name(blamed) | :out_of_reach(blamed) => blamed == want
+      :cannot_execute(blamed) | :bad_name(blamed) | :unreached(blamed) => blamed == want
       :contradiction(one, other) => one == want or other == want
     }
   }
@@ -113,7 +113,7 @@ pub fn problems(survey: Survey, wants: [Want]) -> List<Problem> {
 
 fn Problem.first_line(self) -> Int {
   match self {
-    :cannot_execute(want) | :bad_name(want) | :contradiction(want, _) | :out_of_reach(want) =>
+    :cannot_execute(want) | :bad_name(want) | :contradiction(want, _) | :unreached(want) =>
       want.line_number
   }
 }
@@ -164,7 +164,7 @@ pub fn unreached(
   planned: Map<Text, Text>,
 ) -> List<Problem> {
   proved require every want in wants { file_of(today, want) is not none }
-  claim every problem in result { problem is :out_of_reach(_) }
+  claim every problem in result { problem is :unreached(_) }
 
   // If nothing is reported, every wanted file wins on every bench.
   claim if result.is_empty() {
@@ -180,7 +180,7 @@ pub fn unreached(
     file_after(after, proposal, want, planned.has(want.command)) != file_of(today, want)
   }))
 
-  missed.map(want => Problem.out_of_reach(want))
+  missed.map(want => Problem.unreached(want))
 }
 
 fn file_after(after: Survey, proposal: Proposal, want: Want, has_link: Bool) -> FileId? {

@@ -39,7 +39,7 @@ test "wants for one command are blamed just as order blames them" (generations: 
   }
 
   expect expected == problems(found, wants).map(problem => match problem {
-    :cannot_execute(want) | :bad_name(want) | :out_of_reach(want) => copy [want][..]
+    :cannot_execute(want) | :bad_name(want) | :unreached(want) => copy [want][..]
     :contradiction(one, other) => copy [one, other][..]
   })
 }

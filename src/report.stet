@@ -159,8 +159,7 @@ pub fn pin_problems(survey: Survey, folder: Str, problems: [Problem]) -> Report 
     match problem {
       :cannot_execute(want) => report.add_unmet(want, route_and_defect(survey.paths[want.path]))
       :bad_name(want) => report.add_unmet(want, "no link can have that name")
-      :out_of_reach(want) =>
-        report.add_unmet(want, "a link in this folder wouldn't reach that file")
+      :unreached(want) => report.add_unmet(want, "a link in this folder wouldn't reach that file")
       :contradiction(one, other) => {
         report.text.add("  these wants contradict each other\n")
         report.add_want(one)
