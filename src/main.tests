@@ -25,8 +25,13 @@ fn with_lab(lab_text: Str, scene: fn()) {
   })
 }
 
-fn expect_output(arguments: Str, exit_code: Int, lines: Str) {
+fn expect_only_stdout(arguments: Str, exit_code: Int, lines: Str) {
   expect run_command(arguments) == CommandResult { exit_code, stdout: "{lines}\n" }
+}
+
+fn expect_stdout_ignoring_stderr(arguments: Str, exit_code: Int, lines: Str) {
+  result = run_command(arguments)
+  expect (result.exit_code, result.stdout) == (exit_code, "{lines}\n")
 }
 
 fn expect_refusal(arguments: Str, input: Str, message: Str) {
@@ -35,7 +40,7 @@ fn expect_refusal(arguments: Str, input: Str, message: Str) {
 }
 
 test "which shows every copy of a command, in each bench's order" with scenarios {
-  with_lab(two_benches, () => expect_output("which lab cc", 0, """
+  with_lab(two_benches, () => expect_only_stdout("which lab cc", 0, """
     bench old
       cc
         wins     /gen1/cc
@@ -50,7 +55,7 @@ test "which shows every copy of a command, in each bench's order" with scenarios
 }
 
 test "which shows all of a bench's commands if none is named" with scenarios {
-  with_lab("bench a /gen3:/gen1\nbench b /gen2", () => expect_output("which lab -b a", 0, """
+  with_lab("bench a /gen3:/gen1\nbench b /gen2", () => expect_only_stdout("which lab -b a", 0, """
     bench a
       cc
         skipped  /gen3/cc -> /gen3/cc-3 (broken link)
@@ -64,7 +69,7 @@ test "which shows all of a bench's commands if none is named" with scenarios {
 }
 
 test "which exits with 1 if a named command has no winner" with scenarios {
-  with_lab(two_benches, () => expect_output("which lab --bench old gdb", 1, """
+  with_lab(two_benches, () => expect_only_stdout("which lab --bench old gdb", 1, """
     bench old
       gdb
         not found
@@ -78,7 +83,7 @@ test "which follows the winner's interpreters, and says if it can't start" with 
     make_file("/scripts/dos", "#!/gen1/cc\r\n")
     make_file("/scripts/bare", "echo hi\n")
 
-    expect_output("which lab build", 1, """
+    expect_only_stdout("which lab build", 1, """
       bench a
         build
           wins     /scripts/build
@@ -90,14 +95,14 @@ test "which follows the winner's interpreters, and says if it can't start" with 
             via    /bin/env
             fails  env finds no usable cc on this search list
       """)
-    expect_output("which lab -b a dos", 1, """
+    expect_only_stdout("which lab -b a dos", 1, """
       bench a
         dos
           wins     /scripts/dos
             via    $'/gen1/cc\\x0d'
             fails  $'/gen1/cc\\x0d': no such file
       """)
-    expect_output("which lab -b a bare", 0, """
+    expect_only_stdout("which lab -b a bare", 0, """
       bench a
         bare
           wins     /scripts/bare
@@ -134,7 +139,7 @@ test "a launch that fails is a finding, and one that's unknown is only a note" w
 test "a program for another system can't start" with scenarios {
   with_lab("bench a /win", () => {
     make_file("/win/flash", "MZ\0\0")
-    expect_output("which lab", 1, """
+    expect_only_stdout("which lab", 1, """
       bench a
         flash
           wins     /win/flash
@@ -147,7 +152,7 @@ test "a file that ends before its #! line names anything wins, but can't start" 
   with_lab("bench a /bare:/gen1", () => {
     line = each("#!", "#! \t")
     make_file("/bare/cc", line)
-    expect_output("which lab cc", 1, """
+    expect_only_stdout("which lab cc", 1, """
       bench a
         cc
           wins     /bare/cc
@@ -160,7 +165,7 @@ test "a file that ends before its #! line names anything wins, but can't start" 
     expect result.exit_code == 0 and result.stdout.contains("so a shell reads the command itself")
 
     make_file("/bare/cc", line, mode: 0o644)
-    expect_output("which lab cc", 0, """
+    expect_only_stdout("which lab cc", 0, """
       bench a
         cc
           skipped  /bare/cc (no execute permission)
@@ -170,7 +175,7 @@ test "a file that ends before its #! line names anything wins, but can't start" 
 }
 
 test "which leaves out the commands that only other benches have" with scenarios {
-  with_lab("bench a /gen2\nbench b /gen1", () => expect_output("which lab", 0, """
+  with_lab("bench a /gen2\nbench b /gen1", () => expect_only_stdout("which lab", 0, """
     bench a
       cc
         wins     /gen2/cc -> /gen2/cc-2
@@ -188,7 +193,7 @@ test "which leaves out the commands that only other benches have" with scenarios
 
 test "hidden shows only the commands that have two different files" with scenarios {
   with_lab("bench a /gen2:/current:/gen1\nbench b /gen3:/gen2:/current", () => {
-    expect_output("hidden lab", 1, """
+    expect_only_stdout("hidden lab", 1, """
       bench a
         cc
           wins     /gen2/cc -> /gen2/cc-2
@@ -197,13 +202,13 @@ test "hidden shows only the commands that have two different files" with scenari
       bench b
         no hidden copies
       """)
-    expect_output("hidden lab -b b", 0, "bench b\n  no hidden copies")
+    expect_only_stdout("hidden lab -b b", 0, "bench b\n  no hidden copies")
   })
 }
 
 test "diff groups the benches that run the same file, by whatever path" with scenarios {
   with_lab("bench a /gen2\nbench b /gen1:/gen2\nbench c /gen3:/current", () => {
-    expect_output("diff lab", 1, """
+    expect_only_stdout("diff lab", 1, """
       cc
         on a, c
           wins     /gen2/cc -> /gen2/cc-2
@@ -215,7 +220,7 @@ test "diff groups the benches that run the same file, by whatever path" with sce
         on b
           wins     /gen1/flash
       """)
-    expect_output("diff lab -b a -b c", 0, "no differences")
+    expect_only_stdout("diff lab -b a -b c", 0, "no differences")
   })
 }
 
@@ -225,7 +230,7 @@ test "diff shows one script that gets different interpreters" with scenarios {
     make_file("/scripts/sign", "#!/bin/env python\n")
     make_file("/scripts/pinned", "#!/py2/python\n")
 
-    expect_output("diff lab", 1, """
+    expect_only_stdout("diff lab", 1, """
       python
         on a
           wins     /py2/python
@@ -248,7 +253,7 @@ test "diff ignores the path by which env finds an interpreter" with scenarios {
   with_lab("bench a /scripts:/gen2\nbench b /scripts:/gen3:/current:/gen2", () => {
     make_program("/bin/env")
     make_file("/scripts/build", "#!/bin/env cc\n")
-    expect_output("diff lab", 0, "no differences")
+    expect_only_stdout("diff lab", 0, "no differences")
   })
 }
 
@@ -289,14 +294,14 @@ test "diff and order warn of a winner whose interpreters can't be worked out" wi
 
     // A hidden copy isn't started, so it doesn't matter what it would load.
     make_program("/scripts/ld")
-    expect_output("diff lab", 0, "no differences")
+    expect_only_stdout("diff lab", 0, "no differences")
   })
 }
 
 test "order proposes a search list, and shows all that it changes" with scenarios {
   with_lab("{two_benches}want cc /gen2/cc-2", () => {
     make_program("/gen1/ld")
-    expect_output("order lab", 0, """
+    expect_only_stdout("order lab", 0, """
       bench old
         use PATH=/gen2:/gen1:/current
         wanted cc
@@ -320,7 +325,7 @@ test "order doesn't count another path to the same file as a change" with scenar
     make_link("/links/cc", "/gen1/cc")
     make_file("/scripts/build", "#!/bin/env cc\n")
 
-    expect_output("order lab", 0, """
+    expect_only_stdout("order lab", 0, """
       bench a
         use PATH=/scripts:/links:/gen1
         wanted ld
@@ -342,7 +347,7 @@ test "order shows each contradiction, and each want that can't be met at all" wi
 
   with_lab(lab_text, () => {
     make_program("/gen1/ld")
-    expect_output("order lab", 1, """
+    expect_only_stdout("order lab", 1, """
       bench a
         these wants contradict each other
           line 3: want cc /gen1/cc
@@ -362,7 +367,7 @@ test "order shows each contradiction, and each want that can't be met at all" wi
 test "order exits with 1 if a wanted copy wins but can't start" with scenarios {
   with_lab("bench a /gen1:/scripts\nwant cc /scripts/cc", () => {
     make_file("/scripts/cc", "#!/gone\n")
-    expect_output("order lab", 1, """
+    expect_only_stdout("order lab", 1, """
       bench a
         use PATH=/scripts:/gen1
         wanted cc
@@ -426,17 +431,11 @@ test "a link has the wanted path as it's written, after the working folder" with
   })
 }
 
-// Like `expect_output`, for a run that has warnings too.
-fn expect_report(arguments: Str, exit_code: Int, lines: Str) {
-  result = run_command(arguments)
-  expect (result.exit_code, result.stdout) == (exit_code, "{lines}\n")
-}
-
 test "pin puts its folder first, and a wanted file needn't be on any bench" with scenarios {
   with_lab("bench a gen1\nwant ld /usr/bin/false\nwant cc /usr/bin/true", () => {
     for path in ["/usr/bin/true", "/usr/bin/false"] { make_program(path) }
     make_file("gen1/cc", "not executable\n", mode: 0o644)
-    expect_report("pin lab pins", 0, """
+    expect_stdout_ignoring_stderr("pin lab pins", 0, """
       folder pins
         link cc -> /usr/bin/true
         link ld -> /usr/bin/false
@@ -464,7 +463,7 @@ test "the first entry that will lead to the folder moves to the front" with scen
 
   with_lab(lab_text, () => {
     make_link("/alias", "pins")
-    expect_report("pin lab /pins -b a -b b -b d", 0, """
+    expect_stdout_ignoring_stderr("pin lab /pins -b a -b b -b d", 0, """
       folder /pins
         link cc -> /gen1/cc
       bench a
@@ -496,7 +495,7 @@ test "a relative entry never stands for an absolute folder" with scenarios {
   )
 
   with_lab("bench a {own}\nwant cc /gen2/ld", () => {
-    expect_report("pin lab /pins {each("", "--needed")}", 0, """
+    expect_stdout_ignoring_stderr("pin lab /pins {each("", "--needed")}", 0, """
       folder /pins
         link cc -> /gen2/ld
       bench a
@@ -512,20 +511,23 @@ test "any entry may stand for a relative folder" with scenarios {
   (folder, own, first, rest) =
     each(("pins", "gen1:./pins:", "./pins", "gen1:."), ("{up}/pins", "gen1:/pins", "/pins", "gen1"))
 
-  with_lab("bench a {own}\nwant cc /gen2/ld", () => expect_report("pin lab {folder}", 0, """
-    folder {folder}
-      link cc -> /gen2/ld
-    bench a
-      use PATH={first}:{rest}
-      wanted cc
-        not found
-        wins     {first}/cc -> /gen2/ld
-    """))
+  with_lab(
+    "bench a {own}\nwant cc /gen2/ld",
+    () => expect_stdout_ignoring_stderr("pin lab {folder}", 0, """
+      folder {folder}
+        link cc -> /gen2/ld
+      bench a
+        use PATH={first}:{rest}
+        wanted cc
+          not found
+          wins     {first}/cc -> /gen2/ld
+      """),
+  )
 }
 
 test "pin quotes its folder, and takes two paths to one file as one want" with scenarios {
   with_lab("bench a /gen3\nwant cc /gen1/../gen1/cc\nwant cc /gen1/cc", () => {
-    expect_report("pin lab 'my pins'", 0, """
+    expect_stdout_ignoring_stderr("pin lab 'my pins'", 0, """
       folder 'my pins'
         link cc -> /gen1/../gen1/cc
       bench a
@@ -546,7 +548,7 @@ test "pin shows each command that the new links change, however it meets them" w
     make_file("/tools/by_env", "#!/bin/env py\n")
     make_file("/tools/by_old", "#!/pins/old\n")
     make_file("/tools/direct", "#!/gen1/cc\n")
-    expect_output("pin lab /pins", 1, """
+    expect_only_stdout("pin lab /pins", 1, """
       folder /pins
         remove old
         relink py -> /gen2/ld
@@ -583,7 +585,7 @@ test "a command that only the new folder uncovers is looked for on today's disk 
   with_lab("bench a /blind:/pins/../gen1\nwant cc /gen1/cc", () => {
     make_program("/blind/flash")
     file_details.chmod("/blind", 0o100)
-    expect_report("pin lab /pins", 0, """
+    expect_stdout_ignoring_stderr("pin lab /pins", 0, """
       folder /pins
         link cc -> /gen1/cc
       bench a
@@ -602,7 +604,7 @@ test "a want can't be pinned if its link would be one more than Linux follows" w
     // The file would win from here, but the link is still broken.
     make_link("/gen1/ld", "/chain/0")
     for depth in 1..=40 { make_link("/chain/{depth}", "{depth - 1}") }
-    expect_output("pin lab /pins", 1, """
+    expect_only_stdout("pin lab /pins", 1, """
       folder /pins
         this want can't be met
           line 3: want ld /chain/40
@@ -662,7 +664,7 @@ test "pin shows the wants that can't be pinned, in place of all else" with scena
     want ld /gen2/ld
     """
 
-  with_lab(lab_text, () => expect_output("pin lab pins", 1, """
+  with_lab(lab_text, () => expect_only_stdout("pin lab pins", 1, """
     folder pins
       this want can't be met
         line 2: want ld /gen3/ld
@@ -793,7 +795,7 @@ test "--needed skips a command whose copy wins on every bench, by any path" with
   wants = "want ld /gen2/ld\nwant flash /gen1/flash\nwant cc /gen2/cc"
   with_lab(two_benches + wants, () => {
     make_link("/pins/ld", "/gen2/ld")
-    expect_output("pin lab /pins --needed", 0, """
+    expect_only_stdout("pin lab /pins --needed", 0, """
       folder /pins
         link cc -> /gen2/cc
         skip flash
@@ -828,7 +830,7 @@ test "--needed skips a command whose copy wins on every bench, by any path" with
 
 test "--needed puts the folder first even if it's to hold nothing" with scenarios {
   with_lab("bench a /gen1\nwant flash /gen1/flash", () => {
-    expect_output("pin lab /pins --needed", 0, """
+    expect_only_stdout("pin lab /pins --needed", 0, """
       folder /pins
         skip flash
       bench a
@@ -851,7 +853,7 @@ test "--needed links a command that no bench has, with its first want's path" wi
 
     wants = "want cc /usr/bin/../bin/true\nwant cc /usr/bin/true"
     make_file("lab", "bench a gen1:gen2\nbench b gen2\n{wants}")
-    expect_report("pin --needed lab 'my pins'", 0, """
+    expect_stdout_ignoring_stderr("pin --needed lab 'my pins'", 0, """
       folder 'my pins'
         link cc -> /usr/bin/../bin/true
       bench a
@@ -938,7 +940,8 @@ test "--needed only counts on a relative entry for a command that's wanted by a 
   })
 }
 
-test "so it is for a copy that leads through another command's link" with scenarios {
+test "--needed doesn't count on a relative entry whose copy leads through another link"
+    with scenarios {
   with_lab("bench a tools\nwant cc /gen1/cc\nwant gcc /gen1/cc", () => {
     make_link("tools/cc", "/pins/gcc")
     expect_needed(["link cc -> /gen1/cc", "link gcc -> /gen1/cc"])
@@ -1042,7 +1045,7 @@ test "--needed shows what breaks once a link that's only a loader is gone" with 
     make_program("/tools/py")
     make_link("/pins/py", "/tools/py")
     make_file("/tools/sign", elf_file("/pins/py"))
-    expect_output("pin lab /pins --needed", 1, """
+    expect_only_stdout("pin lab /pins --needed", 1, """
       folder /pins
         remove py
       bench a

@@ -84,7 +84,7 @@ fn check(commands: [Command]) {
 
 test "every want is met, and each link is needed" (commands: [Command; 4]) { check(commands) }
 
-test "so it is in any chain or circle of copies that lead to the next one's link" {
+test "every want is met, and each link is needed, in any chain or circle of copies" {
   (step, last) = (each(1, 3), each(Held.pin(0), :pin(1), :pin(2), :nothing, :file(true)))
   wants_new = [true, each(true, false), each(true, false), each(true, false)]
   has_own_copy = each(true, false)

@@ -107,7 +107,7 @@ test "of two entries for one folder, it's the absolute one that moves forward" {
   expect order_with_two_entries(search_list, wants_ld: false) == proposed
 }
 
-test "so it is where the folder moves to keep a command that nobody asked about" {
+test "the absolute entry also moves forward to keep a command that nobody asked about" {
   make_program("/b/ar")
   make_program("/c/ar")
   make_program("/e/ld")
