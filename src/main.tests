@@ -1,287 +1,10 @@
-// These tests run the real main on a simulated machine.
+// These tests are about what all the commands share. Each has its own in commands/.
 import file_details
 import server/scenarios { CommandResult, run_command, start_command }
+import ./commands/sample_lab {
+  expect_only_stdout, expect_refusal, expect_stdout_ignoring_stderr, to_root, two_benches, with_lab,
+}
 import ./fixtures { elf_file, make_file, make_link, make_program }
-
-const two_benches = """
-  bench old /gen1:/gen2:/current
-  bench new /gen3:/current:/gen1
-
-  """
-
-// The lab file is named lab.
-fn with_lab(lab_text: Str, scene: fn()) {
-  scenarios.run(main, autostart: false, () => {
-    make_file("lab", lab_text, mode: 0o644)
-    make_program("/gen1/cc")
-    make_program("/gen1/flash")
-    make_program("/gen2/cc-2")
-    make_link("/gen2/cc", "cc-2")
-    make_program("/gen2/ld")
-    make_link("/gen3/cc", "cc-3")
-    make_program("/gen3/ld", mode: 0o644)
-    make_link("/current", "gen2")
-    scene()
-  })
-}
-
-fn expect_only_stdout(arguments: Str, exit_code: Int, lines: Str) {
-  expect run_command(arguments) == CommandResult { exit_code, stdout: "{lines}\n" }
-}
-
-fn expect_stdout_ignoring_stderr(arguments: Str, exit_code: Int, lines: Str) {
-  result = run_command(arguments)
-  expect (result.exit_code, result.stdout) == (exit_code, "{lines}\n")
-}
-
-fn expect_refusal(arguments: Str, input: Str, message: Str) {
-  expect run_command(arguments, input)
-    == CommandResult { exit_code: 2, stderr: "whichtool: {message}\n" }
-}
-
-test "which shows every copy of a command, in each bench's order" with scenarios {
-  with_lab(two_benches, () => expect_only_stdout("which lab cc", 0, """
-    bench old
-      cc
-        wins     /gen1/cc
-        hidden   /gen2/cc -> /gen2/cc-2
-        same     /current/cc -> /gen2/cc-2 (the file at /gen2/cc)
-    bench new
-      cc
-        skipped  /gen3/cc -> /gen3/cc-3 (broken link)
-        wins     /current/cc -> /gen2/cc-2
-        hidden   /gen1/cc
-    """))
-}
-
-test "which shows all of a bench's commands if none is named" with scenarios {
-  with_lab("bench a /gen3:/gen1\nbench b /gen2", () => expect_only_stdout("which lab -b a", 0, """
-    bench a
-      cc
-        skipped  /gen3/cc -> /gen3/cc-3 (broken link)
-        wins     /gen1/cc
-      flash
-        wins     /gen1/flash
-      ld
-        skipped  /gen3/ld (no execute permission)
-        not found
-    """))
-}
-
-test "which exits with 1 if a named command has no winner" with scenarios {
-  with_lab(two_benches, () => expect_only_stdout("which lab --bench old gdb", 1, """
-    bench old
-      gdb
-        not found
-    """))
-}
-
-test "which follows the winner's interpreters, and says if it can't start" with scenarios {
-  with_lab("bench a /scripts:/gen2\nbench b /scripts", () => {
-    make_program("/bin/env")
-    make_file("/scripts/build", "#!/bin/env cc\n")
-    make_file("/scripts/dos", "#!/gen1/cc\r\n")
-    make_file("/scripts/bare", "echo hi\n")
-
-    expect_only_stdout("which lab build", 1, """
-      bench a
-        build
-          wins     /scripts/build
-            via    /bin/env
-            via    /gen2/cc -> /gen2/cc-2
-      bench b
-        build
-          wins     /scripts/build
-            via    /bin/env
-            fails  env finds no usable cc on this search list
-      """)
-    expect_only_stdout("which lab -b a dos", 1, """
-      bench a
-        dos
-          wins     /scripts/dos
-            via    $'/gen1/cc\\x0d'
-            fails  $'/gen1/cc\\x0d': no such file
-      """)
-    expect_only_stdout("which lab -b a bare", 0, """
-      bench a
-        bare
-          wins     /scripts/bare
-            note   /scripts/bare is neither ELF nor a #! script, so a shell reads the command itself
-      """)
-  })
-}
-
-test "a launch that fails is a finding, and one that's unknown is only a note" with scenarios {
-  (line, exit_code, remark) = each(
-    ("/scripts/x", 1, "fails  scripts are nested more deeply than Linux allows"),
-    ("/bin/env x", 1, "fails  env starts the same script over and over"),
-    ("/bin/env -S A=1", 1, "fails  env starts the same script over and over"),
-    ("/gen1", 1, "fails  /gen1: not a regular file"),
-    ("/loop", 1, "fails  /loop: a loop of links, or too long a name"),
-    ("/wrap/env cc", 0, "note   what env starts is unknown, since it's a script itself"),
-    (
-      "/bin/env -i",
-      0,
-      "note   what env starts is unknown, since it's given options, quotes or variables",
-    ),
-  )
-
-  with_lab("bench a /scripts", () => {
-    make_program("/bin/env")
-    make_link("/loop", "loop")
-    make_file("/wrap/env", "#!/gen1/cc\n")
-    make_file("/scripts/x", "#!{line}\n")
-    result = run_command("which lab")
-    expect result.exit_code == exit_code and result.stdout.ends_with("\n      {remark}\n")
-  })
-}
-
-test "a program for another system can't start" with scenarios {
-  with_lab("bench a /win", () => {
-    make_file("/win/flash", "MZ\0\0")
-    expect_only_stdout("which lab", 1, """
-      bench a
-        flash
-          wins     /win/flash
-            fails  /win/flash is binary, but not a program that Linux knows how to start
-      """)
-  })
-}
-
-test "a file that ends before its #! line names anything wins, but can't start" with scenarios {
-  with_lab("bench a /bare:/gen1", () => {
-    line = each("#!", "#! \t")
-    make_file("/bare/cc", line)
-    expect_only_stdout("which lab cc", 1, """
-      bench a
-        cc
-          wins     /bare/cc
-            fails  /bare/cc has a #! line that names no interpreter
-          hidden   /gen1/cc
-      """)
-
-    make_file("/bare/cc", "{line}\n")
-    result = run_command("which lab cc")
-    expect result.exit_code == 0 and result.stdout.contains("so a shell reads the command itself")
-
-    make_file("/bare/cc", line, mode: 0o644)
-    expect_only_stdout("which lab cc", 0, """
-      bench a
-        cc
-          skipped  /bare/cc (no execute permission)
-          wins     /gen1/cc
-      """)
-  })
-}
-
-test "which leaves out the commands that only other benches have" with scenarios {
-  with_lab("bench a /gen2\nbench b /gen1", () => expect_only_stdout("which lab", 0, """
-    bench a
-      cc
-        wins     /gen2/cc -> /gen2/cc-2
-      cc-2
-        wins     /gen2/cc-2
-      ld
-        wins     /gen2/ld
-    bench b
-      cc
-        wins     /gen1/cc
-      flash
-        wins     /gen1/flash
-    """))
-}
-
-test "hidden shows only the commands that have two different files" with scenarios {
-  with_lab("bench a /gen2:/current:/gen1\nbench b /gen3:/gen2:/current", () => {
-    expect_only_stdout("hidden lab", 1, """
-      bench a
-        cc
-          wins     /gen2/cc -> /gen2/cc-2
-          same     /current/cc -> /gen2/cc-2 (the file at /gen2/cc)
-          hidden   /gen1/cc
-      bench b
-        no hidden copies
-      """)
-    expect_only_stdout("hidden lab -b b", 0, "bench b\n  no hidden copies")
-  })
-}
-
-test "diff groups the benches that run the same file, by whatever path" with scenarios {
-  with_lab("bench a /gen2\nbench b /gen1:/gen2\nbench c /gen3:/current", () => {
-    expect_only_stdout("diff lab", 1, """
-      cc
-        on a, c
-          wins     /gen2/cc -> /gen2/cc-2
-        on b
-          wins     /gen1/cc
-      flash
-        on a, c
-          not found
-        on b
-          wins     /gen1/flash
-      """)
-    expect_only_stdout("diff lab -b a -b c", 0, "no differences")
-  })
-}
-
-test "diff shows one script that gets different interpreters" with scenarios {
-  with_lab("bench a /scripts:/py2:/py3\nbench b /scripts:/py3:/py2", () => {
-    for path in ["/bin/env", "/py2/python", "/py3/python"] { make_program(path) }
-    make_file("/scripts/sign", "#!/bin/env python\n")
-    make_file("/scripts/pinned", "#!/py2/python\n")
-
-    expect_only_stdout("diff lab", 1, """
-      python
-        on a
-          wins     /py2/python
-        on b
-          wins     /py3/python
-      sign
-        on a
-          wins     /scripts/sign
-            via    /bin/env
-            via    /py2/python
-        on b
-          wins     /scripts/sign
-            via    /bin/env
-            via    /py3/python
-      """)
-  })
-}
-
-test "diff ignores the path by which env finds an interpreter" with scenarios {
-  with_lab("bench a /scripts:/gen2\nbench b /scripts:/gen3:/current:/gen2", () => {
-    make_program("/bin/env")
-    make_file("/scripts/build", "#!/bin/env cc\n")
-    expect_only_stdout("diff lab", 0, "no differences")
-  })
-}
-
-test "a folder that's a loop of links stops env, but not the shell" with scenarios {
-  with_lab("bench a /scripts:/gen1\nbench b /scripts:/loop:/gen1\nbench c /loop", () => {
-    make_program("/bin/env")
-    make_link("/loop", "loop")
-    make_file("/scripts/build", "#!/bin/env cc\n")
-
-    expect run_command("diff lab -b a -b b").stdout == """
-      build
-        on a
-          wins     /scripts/build
-            via    /bin/env
-            via    /gen1/cc
-        on b
-          wins     /scripts/build
-            via    /bin/env
-            via    /loop/cc
-            fails  /loop/cc: a loop of links, or too long a name
-
-      """
-
-    // It holds no copy of anything.
-    expect run_command("which lab -b b cc").stdout == "bench b\n  cc\n    wins     /gen1/cc\n"
-    expect run_command("which lab").stdout.ends_with("\nbench c\n")
-  })
-}
 
 test "diff and order warn of a winner whose interpreters can't be worked out" with scenarios {
   with_lab("bench a /scripts:/gen2\nbench b /scripts:/current\nwant cc /gen2/cc", () => {
@@ -295,87 +18,6 @@ test "diff and order warn of a winner whose interpreters can't be worked out" wi
     // A hidden copy isn't started, so it doesn't matter what it would load.
     make_program("/scripts/ld")
     expect_only_stdout("diff lab", 0, "no differences")
-  })
-}
-
-test "order proposes a search list, and shows all that it changes" with scenarios {
-  with_lab("{two_benches}want cc /gen2/cc-2", () => {
-    make_program("/gen1/ld")
-    expect_only_stdout("order lab", 0, """
-      bench old
-        use PATH=/gen2:/gen1:/current
-        wanted cc
-          was      /gen1/cc
-          wins     /gen2/cc -> /gen2/cc-2
-        also changes ld
-          was      /gen1/ld
-          wins     /gen2/ld
-      bench new
-        keep PATH=/gen3:/current:/gen1
-        wanted cc
-          wins     /current/cc -> /gen2/cc-2
-      """)
-  })
-}
-
-test "order doesn't count another path to the same file as a change" with scenarios {
-  with_lab("bench a /scripts:/gen1:/links\nwant ld /gen2/ld", () => {
-    for path in ["/bin/env", "/gen1/ld"] { make_program(path) }
-    make_link("/links/ld", "/gen2/ld")
-    make_link("/links/cc", "/gen1/cc")
-    make_file("/scripts/build", "#!/bin/env cc\n")
-
-    expect_only_stdout("order lab", 0, """
-      bench a
-        use PATH=/scripts:/links:/gen1
-        wanted ld
-          was      /gen1/ld
-          wins     /links/ld -> /gen2/ld
-      """)
-  })
-}
-
-test "order shows each contradiction, and each want that can't be met at all" with scenarios {
-  lab_text = """
-    bench a /gen3:/gen1:/gen2:/current
-    want flash /gen1/flash
-    want cc /gen1/cc
-    want ld /gen2/ld
-    want cc /gen3/cc
-    want gdb /gen1/flash
-    """
-
-  with_lab(lab_text, () => {
-    make_program("/gen1/ld")
-    expect_only_stdout("order lab", 1, """
-      bench a
-        these wants contradict each other
-          line 3: want cc /gen1/cc
-            needs /gen1 before /gen2 and /current
-          line 4: want ld /gen2/ld
-            needs /gen2 or /current before /gen1
-        this want can't be met
-          line 5: want cc /gen3/cc
-            /gen3/cc -> /gen3/cc-3 (broken link)
-        this want can't be met
-          line 6: want gdb /gen1/flash
-            none of this bench's folders has that file as gdb
-      """)
-  })
-}
-
-test "order exits with 1 if a wanted copy wins but can't start" with scenarios {
-  with_lab("bench a /gen1:/scripts\nwant cc /scripts/cc", () => {
-    make_file("/scripts/cc", "#!/gone\n")
-    expect_only_stdout("order lab", 1, """
-      bench a
-        use PATH=/scripts:/gen1
-        wanted cc
-          was      /gen1/cc
-          wins     /scripts/cc
-            via    /gone
-            fails  /gone: no such file
-      """)
   })
 }
 
@@ -483,15 +125,12 @@ test "the first entry that will lead to the folder moves to the front" with scen
   })
 }
 
-// A relative path to the root, from any working folder that a test has.
-const up = "../../../../../../../../../../../../../../../../../../../.."
-
 test "a relative entry never stands for an absolute folder" with scenarios {
   (own, proposed) = each(
-    ("gen1:{up}/pins", "use PATH=/pins:gen1:{up}/pins"),
-    ("{up}/pins:gen1:/pins", "use PATH=/pins:{up}/pins:gen1"),
-    ("/pins:{up}/pins", "keep PATH=/pins:{up}/pins"),
-    ("{up}/pins:gen1:", "use PATH=/pins:{up}/pins:gen1:."),
+    ("gen1:{to_root}/pins", "use PATH=/pins:gen1:{to_root}/pins"),
+    ("{to_root}/pins:gen1:/pins", "use PATH=/pins:{to_root}/pins:gen1"),
+    ("/pins:{to_root}/pins", "keep PATH=/pins:{to_root}/pins"),
+    ("{to_root}/pins:gen1:", "use PATH=/pins:{to_root}/pins:gen1:."),
   )
 
   with_lab("bench a {own}\nwant cc /gen2/ld", () => {
@@ -508,8 +147,10 @@ test "a relative entry never stands for an absolute folder" with scenarios {
 }
 
 test "any entry may stand for a relative folder" with scenarios {
-  (folder, own, first, rest) =
-    each(("pins", "gen1:./pins:", "./pins", "gen1:."), ("{up}/pins", "gen1:/pins", "/pins", "gen1"))
+  (folder, own, first, rest) = each(
+    ("pins", "gen1:./pins:", "./pins", "gen1:."),
+    ("{to_root}/pins", "gen1:/pins", "/pins", "gen1"),
+  )
 
   with_lab(
     "bench a {own}\nwant cc /gen2/ld",
@@ -927,7 +568,7 @@ test "--needed only counts on a relative entry for a command that's wanted by a 
   (search_list, wants, row) = each(
     ("here:/gen1:/gen2", "want cc /gen2/cc", "link cc -> /gen2/cc"),
     ("here", "want cc /gen2/cc", "link cc -> /gen2/cc"),
-    ("{up}/gen1:/gen2", "want cc /gen2/cc", "link cc -> /gen2/cc"),
+    ("{to_root}/gen1:/gen2", "want cc /gen2/cc", "link cc -> /gen2/cc"),
     ("here:/gen2:/gen1", "want cc /gen2/cc", "skip cc"),
     ("here:/gen1", "want cc here/cc", "skip cc"),
     ("here:/gen1", "want cc /gen2/cc\nwant cc here/cc", "link cc -> /gen2/cc"),
