@@ -51,6 +51,9 @@ test "a bad lab file or command line exits with 2" with scenarios {
     expect_refusal("which gone", "", "\"gone\": no such file or folder")
     expect_refusal("which -", "# empty", "the lab file has no bench")
     expect_refusal("which -", "\nbench 'a", "line 2: a quote or an escape isn't complete")
+    repeated = "bench a gen1\n\nbench a gen2\n"
+    expect_refusal("which -", repeated, "line 3: there's already a bench with this name")
+    expect_refusal("hidden lab -b north", "", "the lab file has no bench named north")
     expect_refusal("which lab -b x", "", "the lab file has no bench named x")
     expect_refusal("diff lab -b old", "", "diff needs at least two benches")
     expect_refusal("order lab", "", "the lab file wants nothing")

@@ -1,7 +1,7 @@
 // Runs `whichtool diff`.
 import server/scenarios { run_command }
 import ../fixtures { make_file, make_link, make_program }
-import ./sample_lab { expect_only_stdout, with_lab }
+import ./sample_lab { expect_only_stdout, expect_stdout_ignoring_stderr, with_lab }
 
 test "diff groups the benches that run the same file, by whatever path" with scenarios {
   with_lab("bench a /gen2\nbench b /gen1:/gen2\nbench c /gen3:/current", () => {
@@ -77,5 +77,12 @@ test "a folder that's a loop of links stops env, but not the shell" with scenari
     // It holds no copy of anything.
     expect run_command("which lab -b b cc").stdout == "bench b\n  cc\n    wins     /gen1/cc\n"
     expect run_command("which lab").stdout.ends_with("\nbench c\n")
+  })
+}
+
+test "diff ignores files that can't be executed" with scenarios {
+  with_lab("bench a gen1:gen2\nbench b gen2\n", () => {
+    for path in ["gen1/cc", "gen2/ld"] { make_file(path, path, mode: 0o644) }
+    expect_stdout_ignoring_stderr("diff lab", 0, "no differences")
   })
 }

@@ -1,7 +1,7 @@
 // Runs `whichtool order`.
 import server/scenarios
 import ../fixtures { make_file, make_link, make_program }
-import ./sample_lab { expect_only_stdout, two_benches, with_lab }
+import ./sample_lab { expect_only_stdout, expect_stdout_ignoring_stderr, two_benches, with_lab }
 
 test "order proposes a search list, and shows all that it changes" with scenarios {
   with_lab("{two_benches}want cc /gen2/cc-2", () => {
@@ -80,6 +80,22 @@ test "order exits with 1 if a wanted copy wins but can't start" with scenarios {
           wins     /scripts/cc
             via    /gone
             fails  /gone: no such file
+      """)
+  })
+}
+
+test "order only shows the chosen bench's unmet wants" with scenarios {
+  with_lab("bench a gen1\nbench b gen1\nwant cc /usr/bin/true\nwant ld gen1/ld\n", () => {
+    make_program("/usr/bin/true")
+    make_file("gen1/ld", "x\n", mode: 0o644)
+    expect_stdout_ignoring_stderr("order lab --bench b", 1, """
+      bench b
+        this want can't be met
+          line 3: want cc /usr/bin/true
+            none of this bench's folders has that file as cc
+        this want can't be met
+          line 4: want ld gen1/ld
+            gen1/ld (no execute permission)
       """)
   })
 }

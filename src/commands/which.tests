@@ -1,7 +1,7 @@
 // Runs `whichtool which`.
 import server/scenarios { run_command }
 import ../fixtures { make_file, make_link, make_program }
-import ./sample_lab { expect_only_stdout, two_benches, with_lab }
+import ./sample_lab { expect_only_stdout, expect_stdout_ignoring_stderr, two_benches, with_lab }
 
 test "which shows every copy of a command, in each bench's order" with scenarios {
   with_lab(two_benches, () => expect_only_stdout("which lab cc", 0, """
@@ -153,4 +153,24 @@ test "which leaves out the commands that only other benches have" with scenarios
       flash
         wins     /gen1/flash
     """))
+}
+
+test "which shows what it skipped under relative folders, with odd names quoted" with scenarios {
+  with_lab("bench a gen2:gen1\nbench b gen1\n", () => {
+    for path in ["gen1/cc", "gen2/cc/notes", "gen2/my ld"] { make_file(path, "x\n", mode: 0o644) }
+    expect_stdout_ignoring_stderr("which lab", 0, """
+      bench a
+        cc
+          skipped  gen2/cc (not a regular file)
+          skipped  gen1/cc (no execute permission)
+          not found
+        'my ld'
+          skipped  'gen2/my ld' (no execute permission)
+          not found
+      bench b
+        cc
+          skipped  gen1/cc (no execute permission)
+          not found
+      """)
+  })
 }
