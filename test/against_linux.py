@@ -13,15 +13,9 @@ import shutil
 import subprocess
 import sys
 
-PROGRAM = os.environ["PROGRAM"]
-BASH, ENV, SH = shutil.which("bash"), shutil.which("env"), shutil.which("sh")
+from helpers import BASH, ENV, SH, TRUE, inode, inspect, sections, write_file, write_tool
+
 NAMES = ["cc", "ld", "py", "tcl"]
-
-
-def write_tool(path, first_line, mode=0o755):
-    with open(path, "w") as file:
-        file.write(f"{first_line}\nprintf '%s\\n' {shlex.quote(path)} \"$@\"\n")
-    os.chmod(path, mode)
 
 
 def make_folders(rng, top):
@@ -75,9 +69,9 @@ def make_mirror(rng, folders, top):
     return mirror
 
 
-def inspect(lab, command, *names):
-    result = subprocess.run(
-        [PROGRAM, command, "-", *names], input=lab, text=True, capture_output=True)
+def checked_report(lab, command, *names):
+    """Returns what the command prints, once its exit code and warnings are seen to be right."""
+    result = inspect(lab, command, "-", *names)
     assert result.returncode in (0, 1), result
 
     # Each odd folder gets a warning, and nothing else does.
@@ -93,23 +87,13 @@ def bench_line(folders, name="b"):
     return f"bench {name} {shlex.quote(':'.join(folders))}\n"
 
 
-def inode(path):
-    return os.stat(path).st_ino if shutil.which(path) else None
-
-
 def executable_copies(folders, name):
     return list(filter(None, (shutil.which(name, path=folder) for folder in folders)))
 
 
-def sections(report, indent):
-    """Splits a report at each line that has just this indent, and returns the lines below each."""
-    _, *parts = re.split(rf"^{indent}(\S.*)\n", report, flags=re.MULTILINE)
-    return dict(zip(parts[::2], parts[1::2]))
-
-
 def check_which(folders, name):
     """Returns the files that the command loads, and how that ends, with no paths in them."""
-    report = inspect(bench_line(folders), "which", name)
+    report = checked_report(bench_line(folders), "which", name)
     rows = [line.split() for line in report.splitlines()[2:]]
     labels = [row[0] for row in rows]
     chain = [row[1] for row in rows if row[0] in ("wins", "via")]
@@ -156,7 +140,7 @@ def check_hidden(folders):
         if len(first_paths) > 1:
             expected[name] = list(first_paths.values())[1:]
 
-    report = inspect(bench_line(folders), "hidden")
+    report = checked_report(bench_line(folders), "hidden")
     shown = {
         name: re.findall(r"^    hidden +(\S+)", rows, re.MULTILINE)
         for name, rows in sections(report, "  ").items()
@@ -174,7 +158,7 @@ def check_diff(benches):
         if len(groups) > 1:
             expected[name] = [f"on {', '.join(group)}" for group in groups.values()]
 
-    report = inspect("".join(map(bench_line, benches.values(), benches)), "diff")
+    report = checked_report("".join(map(bench_line, benches.values(), benches)), "diff")
     shown = {name: list(sections(rows, "  ")) for name, rows in sections(report, "").items()}
     assert shown == (expected or {"no differences": []}), report
     return expected
@@ -190,7 +174,8 @@ def check_order(folders, wants):
     def is_possible(some):
         return any(selects(order, some) for order in itertools.permutations(folders))
 
-    report = inspect(bench_line(folders) + "".join(f"want {n} {p}\n" for n, p in wants), "order")
+    lab = bench_line(folders) + "".join(f"want {n} {p}\n" for n, p in wants)
+    report = checked_report(lab, "order")
     if "PATH=" in report:
         order = shlex.split(report.splitlines()[1])[1].removeprefix("PATH=").split(":")
         assert sorted(order) == sorted(folders) and selects(order, wants), report
@@ -220,9 +205,7 @@ def check_ways_to_env(top):
     for folder in ["one", "two"]:
         write_tool(f"{top}/{folder}/py", f"#!{SH}")
     shutil.copy(ENV, f"{top}/copied/env")
-    with open(f"{top}/wrapped/env", "w") as file:
-        file.write(f'#!{SH}\nexec {ENV} "$@"\n')
-    os.chmod(f"{top}/wrapped/env", 0o755)
+    write_file(f"{top}/wrapped/env", f'#!{SH}\nexec {ENV} "$@"\n')
 
     benches = {name: [f"{top}/scripts", f"{top}/{name}"] for name in ["one", "two"]}
     lab = "".join(map(bench_line, benches.values(), benches))
@@ -241,7 +224,7 @@ def check_ways_to_env(top):
                 [f"{top}/scripts/sign"], env={"PATH": ":".join(folders)}, text=True)
             assert printed.startswith(f"{top}/{name}/py\n"), printed
 
-        result = subprocess.run([PROGRAM, "diff", "-"], input=lab, text=True, capture_output=True)
+        result = inspect(lab, "diff", "-")
         if "wrapped" in file:
             assert "what sign loads isn't fully known" in result.stderr, (file, names, result)
         else:
@@ -252,7 +235,7 @@ def check_ways_to_env(top):
 
 def check_formats(top):
     """A file is said to fail exactly when it does, as a command, for env and on a #! line."""
-    with open(shutil.which("true"), "rb") as file:
+    with open(TRUE, "rb") as file:
         program = file.read()
 
     def with_loader(path):
@@ -283,16 +266,14 @@ def check_formats(top):
 
     os.makedirs(f"{top}/spare")
     for name, contents in files.items():
-        with open(f"{top}/{name}", "wb") as file:
-            file.write(contents)
-        os.chmod(f"{top}/{name}", 0o755)
+        write_file(f"{top}/{name}", contents)
         write_tool(f"{top}/spare/{name}", f"#!{SH}")
         write_tool(f"{top}/by_env", f"#!{ENV} {name}")
         write_tool(f"{top}/by_path", f"#!{top}/{name}")
 
         folders = [top, f"{top}/spare"]
         for command in [name, "by_env", "by_path"]:
-            report = inspect(bench_line(folders), "which", command)
+            report = checked_report(bench_line(folders), "which", command)
             real = subprocess.run(
                 [BASH, "--norc", "-c", command], env={"PATH": ":".join(folders)},
                 stdin=subprocess.DEVNULL, capture_output=True)

@@ -13,19 +13,13 @@ import subprocess
 import sys
 import textwrap
 
+from helpers import BASH, ENV, TOP, TRUE, inspect, write_tool
+
 PR_CAPBSET_DROP, CAP_DAC_OVERRIDE, CAP_DAC_READ_SEARCH = 24, 1, 2
-BASH, ENV, TRUE = shutil.which("bash"), shutil.which("env"), shutil.which("true")
-TOP = os.getcwd()
 
 
-def run(arguments, **options):
-    return subprocess.run(arguments, text=True, capture_output=True, **options)
-
-
-def write_script(path, line):
-    with open(path, "w") as file:
-        file.write(f"#!{line}\n")
-    os.chmod(path, 0o755)
+def succeeds(arguments, **options):
+    return subprocess.run(arguments, capture_output=True, **options).returncode == 0
 
 
 def make_tools():
@@ -37,10 +31,10 @@ def make_tools():
 
     os.remove("links/cc")
     os.symlink(f"{TOP}/shut/cc", "links/cc")
-    write_script("scripts/sign", f"{TOP}/env py")
-    write_script("scripts/private", f"{TOP}/env cc")
+    write_tool("scripts/sign", f"#!{TOP}/env py")
+    write_tool("scripts/private", f"#!{TOP}/env cc")
     os.mkdir("old")
-    write_script("old/stale", f"{TOP}/shut/py")
+    write_tool("old/stale", f"#!{TOP}/shut/py")
 
     # Only others may execute this one, which is no use to its owner.
     os.chmod("scripts/cc", 0o655)
@@ -50,7 +44,7 @@ def expect(arguments, lab, exit_code, output, warnings=()):
     """In the lab and in what's expected, / stands for the folder that this script runs in."""
     lab = lab.replace(" /", f" {TOP}/").replace(":/", f":{TOP}/")
     command, *names = arguments.split()
-    result = run([os.environ["PROGRAM"], command, "-", *names], input=lab)
+    result = inspect(lab, command, "-", *names)
     actual = (result.returncode, result.stdout.replace(TOP, ""), result.stderr.replace(TOP, ""))
     stderr = "".join(f"whichtool: warning: {warning}\n" for warning in warnings)
     assert actual == (exit_code, textwrap.dedent(output).lstrip("\n"), stderr), (lab, *actual)
@@ -58,7 +52,7 @@ def expect(arguments, lab, exit_code, output, warnings=()):
 
 def bash_starts(name, *folders):
     search_list = ":".join(f"{TOP}/{folder}" for folder in folders)
-    return run([BASH, "--norc", "-c", name], env={"PATH": search_list}).returncode == 0
+    return succeeds([BASH, "--norc", "-c", name], env={"PATH": search_list})
 
 
 def check_folders_that_cannot_be_entered():
@@ -164,7 +158,7 @@ def check_files_that_cannot_be_read():
 def check_folders_that_cannot_be_pinned():
     lab = f"bench a open\nwant cc {TRUE}"
     for folder in ["blind", "shut", "names_only", "shut/pins"]:
-        result = run([os.environ["PROGRAM"], "pin", "-", folder], input=lab)
+        result = inspect(lab, "pin", "-", folder)
         reason = f"whichtool: {folder} isn't a folder that can be listed and entered\n"
         assert (result.returncode, result.stdout, result.stderr) == (2, "", reason), result
 
@@ -181,7 +175,7 @@ def check_that_nothing_is_lost_in_silence():
     top = f"{TOP}/whole"
     lines = {"sign": f"{top}/system/env py", "flash": f"{top}/system/env {top}/store3/tcl"}
     for name, line in lines.items():
-        write_script(f"whole/scripts/{name}", line)
+        write_tool(f"whole/scripts/{name}", f"#!{line}")
 
     lab = f"""
         bench a '{top}/scripts:{top}/bin1:{top}/bin2'
@@ -191,8 +185,7 @@ def check_that_nothing_is_lost_in_silence():
     pin = ["pin", f"{top}/pins"]
     commands = [["which"], ["which", "sign"], ["hidden"], ["diff"], ["order"], pin]
     for command, *names in [*commands, [*pin, "--needed"]]:
-        arguments = [os.environ["PROGRAM"], command, "-", *names]
-        whole = run(arguments, input=lab)
+        whole = inspect(lab, command, "-", *names)
         assert whole.returncode in (0, 1) and not whole.stderr, whole
 
         for path, mode in itertools.chain(
@@ -200,7 +193,7 @@ def check_that_nothing_is_lost_in_silence():
             itertools.product(glob.glob("whole/*/*"), [0o111]),
         ):
             os.chmod(path, mode)
-            part = run(arguments, input=lab)
+            part = inspect(lab, command, "-", *names)
             os.chmod(path, 0o755)
             said = part.stdout + part.stderr
             says_why = re.search("can't be (entered|listed|read)|isn't fully known", said)
@@ -220,7 +213,7 @@ def main():
     try:
         for path, mode in modes.items():
             os.chmod(path, mode)
-        if run(["ls", "shut"]).returncode == 0:
+        if succeeds(["ls", "shut"]):
             with open(os.environ["SKIP_FILE"], "w") as file:
                 file.write("permissions aren't enforced for this user")
             sys.exit()

@@ -1,7 +1,8 @@
 #!/usr/bin/env python3
 """Pins random labs, and compares the report with what happens before and after the script is run.
 
-Each tool prints its own path and its arguments, so running a command shows the files that it loads.
+Each tool prints its own path and how many arguments it has, so running a command shows what it
+loads. The arguments themselves won't do, since they may be other paths to the same scripts.
 """
 import os
 import random
@@ -11,20 +12,13 @@ import shutil
 import subprocess
 import sys
 
-PROGRAM = os.environ["PROGRAM"]
-BASH, ENV, SH = shutil.which("bash"), shutil.which("env"), shutil.which("sh")
-TOP = os.getcwd()
+from helpers import BASH, ENV, SH, inode, inspect, sections, start_lab, write_tool
+
 NAMES = ["cc", "ld", "py", "tcl"]  # Each is only a script for a later one, so that all of them end.
 GENERATIONS = ["gen1", "gen2", "gen3"]
 WAYS_TO_PINS = ["pins", "pins/", "./pins", "alias", "gen1/../pins"]
 WAYS_THROUGH_PINS = ["pins/../gen1", "pins/gen", "pins/self", "alias/../gen2"]
 FOLDERS = GENERATIONS * 2 + WAYS_TO_PINS + WAYS_THROUGH_PINS
-
-
-def write_tool(path, interpreter, mode=0o755):
-    with open(path, "w") as file:
-        file.write(f"#!{interpreter}\necho {path} $#\n")
-    os.chmod(path, mode)
 
 
 def make_lab(rng):
@@ -42,11 +36,12 @@ def make_lab(rng):
             kind = rng.choice(["plain"] * 3 + ["script"] * 3 + ["link"] * 2 + ["dud", "none"])
             if kind == "script" and later:
                 sought = rng.choice(later)
-                write_tool(path, rng.choice([somewhere(sought), f"{ENV} {sought}"]))
+                interpreter = rng.choice([somewhere(sought), f"{ENV} {sought}"])
+                write_tool(path, f"#!{interpreter}", prints="$#")
             elif kind == "link":
                 os.symlink(link_text(rng.choice(NAMES[at:])), path)
             elif kind != "none":
-                write_tool(path, SH, 0o644 if kind == "dud" else 0o755)
+                write_tool(path, f"#!{SH}", 0o644 if kind == "dud" else 0o755, prints="$#")
 
     if rng.random() < 0.6:
         os.mkdir("pins")
@@ -54,19 +49,6 @@ def make_lab(rng):
         os.symlink(".", "pins/self")
         for name in rng.sample(NAMES, rng.randint(0, 4)):
             os.symlink(link_text(name), f"pins/{name}")
-
-
-def inspect(lab, *arguments):
-    return subprocess.run([PROGRAM, *arguments], input=lab, text=True, capture_output=True)
-
-
-def sections(report, indent):
-    _, *parts = re.split(rf"^{indent}(\S.*)\n", report, flags=re.MULTILINE)
-    return dict(zip(parts[::2], parts[1::2]))
-
-
-def inode(path):
-    return os.stat(path).st_ino if shutil.which(path) else None
 
 
 def observe(search_list):
@@ -188,9 +170,7 @@ def check_pin(rng, *options):
 for seed in range(int(sys.argv[1]) if len(sys.argv) > 1 else 200):
     for options in [[], ["--needed"]]:
         print("seed", seed, *options)
-        top = f"{TOP}/lab{seed}{''.join(options)}"
-        os.mkdir(top)
-        os.chdir(top)
+        start_lab()
         rng = random.Random(seed)
         make_lab(rng)
         check_pin(rng, *options)

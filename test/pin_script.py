@@ -7,10 +7,9 @@ import shlex
 import shutil
 import struct
 import subprocess
-import tempfile
 
-BASH, TRUE = shutil.which("bash"), shutil.which("true")
-TOP = os.getcwd()
+from helpers import BASH, TOP, TRUE, inspect, start_lab, write_file
+
 ODD_NAMES = [
     "-", "--", "-rf", "--help", "*", "?", "[a]", "]", "~", "!", "#", "a b", " ", "'", '"', "\\",
     "a=b", "{a,b}", ".hidden", "...", "$HOME", "$(touch made)", "`touch made`", "; touch made",
@@ -24,11 +23,12 @@ def word(text):
     return "$'\\n'".join(map(shlex.quote, text.split("\n")))
 
 
-def start_lab():
-    os.chdir(tempfile.mkdtemp(dir=TOP))
-    os.makedirs("gen/sub")
-    for name in ["cc", "ld"]:
-        shutil.copy(TRUE, f"gen/{name}")
+def start_small_lab():
+    start_lab(["gen/sub"], ["gen/cc", "gen/ld"])
+
+
+def make_file(path):
+    write_file(path, "keep me\n", 0o644)
 
 
 def snapshot():
@@ -48,9 +48,7 @@ def snapshot():
 def pin(folder, wants, *options, exit_code=0):
     lab = "bench a gen\n" + "".join(f"want {word(n)} {word(path)}\n" for n, path in wants.items())
     before = snapshot()
-    result = subprocess.run(
-        [os.environ["PROGRAM"], "pin", "--script", *options, "--", "-", folder],
-        input=os.fsencode(lab), capture_output=True)
+    result = inspect(os.fsencode(lab), "pin", "--script", *options, "--", "-", folder)
     assert result.returncode == exit_code and snapshot() == before, (folder, wants, result)
     return result.stdout
 
@@ -73,7 +71,7 @@ def check_made(folder, wants, **variables):
 
 
 def check_odd_names():
-    start_lab()
+    start_small_lab()
     for name in ODD_NAMES:
         shutil.copy(TRUE, f"gen/{name}")
     check_made("pins", {name: f"gen/{name}" for name in ODD_NAMES}, LC_ALL="C.UTF-8")
@@ -81,14 +79,14 @@ def check_odd_names():
     check_made("pins", {"cc": "gen/cc"})
 
     for name in ODD_NAMES:
-        start_lab()
+        start_small_lab()
         check_made(name, {"cc": "gen/cc"})
         os.rename(os.getcwd(), f"{TOP}/{name}")
         check_made(name, {"ld": "gen/ld"})
 
 
 def check_what_cannot_be_linked():
-    start_lab()
+    start_small_lab()
     for name in [".", "..", "x" * 256]:
         assert not pin("pins", {name: "gen/cc"}, exit_code=1)
 
@@ -98,7 +96,7 @@ def check_what_cannot_be_linked():
 
 def check_old_links():
     """A link to a folder is replaced and not entered, and one that's right is left as it is."""
-    start_lab()
+    start_small_lab()
     os.mkdir("pins")
     for name, text in {"cc": "../gen", "old": "../gen", "dead": "gone", "as": "as"}.items():
         os.symlink(text, f"pins/{name}")
@@ -110,10 +108,8 @@ def check_old_links():
 
 
 def check_pinned_programs_are_not_run():
-    start_lab()
-    with open("gen/trap", "w") as file:
-        file.write("#!/bin/sh\n: > made\n")
-    os.chmod("gen/trap", 0o755)
+    start_small_lab()
+    write_file("gen/trap", "#!/bin/sh\n: > made\n")
     wants = dict.fromkeys(["chmod", "ln", "mkdir", "readlink", "rm", "zz"], "gen/trap")
     search_list = f"{os.getcwd()}/pins:.:{os.environ['PATH']}"
     check_made("pins", wants, PATH=search_list)
@@ -121,16 +117,11 @@ def check_pinned_programs_are_not_run():
     check_made("pins", wants, PATH=search_list)
 
 
-def make_file(path):
-    with open(path, "w") as file:
-        file.write("keep me\n")
-
-
 def check_newcomers():
     """Whatever has appeared since is left alone, and the script stops there."""
     for make in [make_file, os.mkdir, lambda path: os.link("gen/cc", path)]:
         for name in ["keep", "link", "relink", "remove", "stranger", ".stranger"]:
-            start_lab()
+            start_small_lab()
             check_made("pins", {"keep": "gen/cc", "relink": "gen/ld", "remove": "gen/ld"})
             script = pin("pins", dict.fromkeys(["keep", "link", "relink", "zz"], "gen/cc"))
             if os.path.islink(f"pins/{name}"):
@@ -144,7 +135,7 @@ def check_newcomers():
             assert os.path.islink("pins/zz") == name.endswith("stranger"), name
 
     for make in [make_file, *(lambda path, to=to: os.symlink(to, path) for to in ["gen", "gone"])]:
-        start_lab()
+        start_small_lab()
         script = pin("pins", {"as": "gen/cc"})
         make("pins")
         before = snapshot()
@@ -153,7 +144,7 @@ def check_newcomers():
 
 def check_skipped_names():
     """The folder is made to hold nothing, and is emptied. A later link by that name is left."""
-    start_lab()
+    start_small_lab()
     wants = {"cc": "gen/cc"}
     expected = snapshot() | {"pins": None}
     skipping = pin("pins", wants, "--needed")
@@ -168,7 +159,7 @@ def check_skipped_names():
 
 
 def check_strict_umask():
-    start_lab()
+    start_small_lab()
     subprocess.run([BASH], input=pin("pins", {"cc": "gen/cc"}), umask=0o077, check=True)
     assert os.stat("pins").st_mode & 0o777 == 0o755
 
@@ -181,7 +172,7 @@ def check_modes():
         shutil.rmtree("pins")
         return mode
 
-    start_lab()
+    start_small_lab()
     script = pin("pins", {"cc": "gen/cc"})
     for umask in range(0o100):
         assert mode_after(script, umask) == 0o555 | 0o222 & ~umask, oct(umask)
@@ -199,7 +190,7 @@ def check_modes():
 
 
 def check_deleted_copy():
-    start_lab()
+    start_small_lab()
     shutil.copy(TRUE, "gen/cc-12")
     script = pin("pins", {"cc": "gen/cc-12"})
     os.remove("gen/cc-12")
@@ -228,7 +219,7 @@ def check_stale_scripts():
         link_to("../pins/old"), link_to("TOP/pins/gen/cc"), link_to("../alias/zz"),
     ]
     for make, step in itertools.product(harmless + harmful, ["new", "link", "keep", "relink"]):
-        start_lab()
+        start_small_lab()
         os.symlink("pins", "alias")
         shutil.copy(TRUE, "gen/cc-12")
         wanted = f"{os.getcwd()}/gen/cc-12"
@@ -253,7 +244,7 @@ def check_stale_scripts():
 
 
 def check_cut_in_a_path():
-    start_lab()
+    start_small_lab()
     shutil.copy(TRUE, "gen/cc-12")
     script = pin("pins", {"cc": "gen/cc-12"})
     assert not succeeds(script[:script.rindex(b"-12")]) and not os.path.lexists("pins")
@@ -261,7 +252,7 @@ def check_cut_in_a_path():
 
 def check_every_cut():
     """Wherever the script ends too soon, it does nothing, and runs no word that's cut in two."""
-    start_lab()
+    start_small_lab()
     check_made("pins", {"keep": "gen/cc", "relink": "gen/ld", "remove": "gen/ld"})
     wants = dict.fromkeys(["keep", "link", "relink", "}", "\n}\n"], "gen/cc")
     script = pin("pins", wants).rstrip()

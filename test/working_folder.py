@@ -5,38 +5,26 @@ import random
 import re
 import shutil
 import subprocess
-import tempfile
 
-BASH, TRUE = shutil.which("bash"), shutil.which("true")
-TOP = os.getcwd()
+from helpers import BASH, inspect, start_lab
+
 FOLDERS = ["gen4", "gen5", "gen6", "pins"]
 
 
-def start_lab(copies):
-    """Returns the lab's path."""
-    top = tempfile.mkdtemp(dir=TOP)
-    for folder in [*FOLDERS, "far/away"]:
-        os.makedirs(f"{top}/{folder}")
-    for path in copies:
-        shutil.copy(TRUE, f"{top}/{path}")
-    return top
-
-
-def inspect(top, inside, lab, command, *operands):
-    """In the lab, the operands and the result, /lab stands for `top`."""
-    result = subprocess.run(
-        [os.environ["PROGRAM"], command, "-", *(word.replace("/lab", top) for word in operands)],
-        input=lab.replace("/lab", top), cwd=f"{top}/{inside}", text=True, capture_output=True)
+def report_from(top, inside, lab, command, *operands):
+    """Runs the program in that folder. In the lab, the operands and the result, /lab is `top`."""
+    operands = [word.replace("/lab", top) for word in operands]
+    result = inspect(lab.replace("/lab", top), command, "-", *operands, cwd=f"{top}/{inside}")
     assert result.returncode in (0, 1), result
     return result.stdout.replace(top, "/lab")
 
 
 def check_examples():
-    top = start_lab(["gen5/cc", "gen6/cc"])
+    top = start_lab(FOLDERS, ["gen5/cc", "gen6/cc"])
 
     def expect(inside, search_list, arguments, row):
         lab = f"bench a {search_list}\nwant cc /lab/gen6/cc"
-        report = inspect(top, inside, lab, *arguments.split())
+        report = report_from(top, inside, lab, *arguments.split())
         assert f"  {row}" in report.splitlines(), report
 
     pin = "pin /lab/pins"
@@ -50,14 +38,14 @@ def check_from_elsewhere(rng, *options):
     """Wherever pin was run, the wanted copies win there and in a folder far from the lab."""
     copies = [f"{folder}/{name}" for folder in FOLDERS[:3] for name in ["cc", "ld", "py"]]
     copies = rng.sample(copies, rng.randint(2, 7))
-    top, inside = start_lab(copies), rng.choice(FOLDERS)
+    top, inside = start_lab([*FOLDERS, "far/away"], copies), rng.choice(FOLDERS)
     wants = {os.path.basename(path): path for path in copies}
     entries = ["", *(f"{start}/{folder}" for folder in FOLDERS for start in ["..", "/lab"])]
     lab = "".join(f"bench {name} '{':'.join(rng.sample(entries, 5))}'\n" for name in "ab")
     lab += "".join(f"want {name} /lab/{path}\n" for name, path in wants.items())
 
-    report = inspect(top, inside, lab, "pin", "/lab/pins", *options)
-    script = inspect(top, inside, lab, "pin", "/lab/pins", "--script", *options)
+    report = report_from(top, inside, lab, "pin", "/lab/pins", *options)
+    script = report_from(top, inside, lab, "pin", "/lab/pins", "--script", *options)
     subprocess.run([BASH], input=script.replace("/lab", top), text=True, check=True)
     search_lists = re.findall(r"PATH=(\S+)", report.replace("/lab", top))
     assert len(search_lists) == 2, report
