@@ -53,10 +53,15 @@ def pin(folder, wants, *options, exit_code=0):
     return result.stdout
 
 
-def succeeds(script, **variables):
+def run_script(script, **variables):
+    """The script prints nothing but the reason for a failure."""
     result = subprocess.run([BASH], input=script, cwd="gen/sub", env=variables, capture_output=True)
     assert not result.stdout and bool(result.stderr) == bool(result.returncode), result
-    return result.returncode == 0
+    return result
+
+
+def succeeds(script, **variables):
+    return run_script(script, **variables).returncode == 0
 
 
 def check_made(folder, wants, **variables):
@@ -158,12 +163,6 @@ def check_skipped_names():
         assert succeeds(removing) and snapshot() == expected
 
 
-def check_strict_umask():
-    start_small_lab()
-    subprocess.run([BASH], input=pin("pins", {"cc": "gen/cc"}), umask=0o077, check=True)
-    assert os.stat("pins").st_mode & 0o777 == 0o755
-
-
 def check_modes():
     """Everyone may enter and list a new folder, and one that's there already keeps its mode."""
     def mode_after(script, umask):
@@ -189,14 +188,6 @@ def check_modes():
     assert mode_after(script, 0o022) == 0o755
 
 
-def check_deleted_copy():
-    start_small_lab()
-    shutil.copy(TRUE, "gen/cc-12")
-    script = pin("pins", {"cc": "gen/cc-12"})
-    os.remove("gen/cc-12")
-    assert not succeeds(script) and not os.path.lexists("pins")
-
-
 def make_chain(path, length):
     """Makes `path` lead to gen/cc through that many links."""
     text = "cc"
@@ -218,7 +209,9 @@ def check_stale_scripts():
         # Each of these works until the script changes the folder's links.
         link_to("../pins/old"), link_to("TOP/pins/gen/cc"), link_to("../alias/zz"),
     ]
-    for make, step in itertools.product(harmless + harmful, ["new", "link", "keep", "relink"]):
+    # The stale want is for zz, which is the script's first link or its last.
+    steps = ["new", "link", "keep", "relink"]
+    for make, step, other in itertools.product(harmless + harmful, steps, ["as", "zzz"]):
         start_small_lab()
         os.symlink("pins", "alias")
         shutil.copy(TRUE, "gen/cc-12")
@@ -230,36 +223,32 @@ def check_stale_scripts():
         if step in ["keep", "relink"]:
             os.symlink(wanted if step == "keep" else "../gen/ld", "pins/zz")
 
-        script = pin("pins", {"as": "gen/cc", "zz": "gen/cc-12"})
+        script = pin("pins", {other: "gen/cc", "zz": "gen/cc-12"})
         os.remove(wanted)
         make(wanted)
         before = snapshot()
-        result = subprocess.run([BASH], input=script, capture_output=True)
+        result = run_script(script)
         if make in harmless:
-            assert result.returncode == 0 and sorted(os.listdir("pins")) == ["as", "zz"], result
-            assert shutil.which("pins/as") and shutil.which("pins/zz"), step
+            assert result.returncode == 0 and set(os.listdir("pins")) == {other, "zz"}, result
+            assert shutil.which(f"pins/{other}") and shutil.which("pins/zz"), step
         else:
             assert result.returncode == 1 and os.fsencode(wanted) in result.stderr, result.stderr
             assert snapshot() == before, (step, result.stderr)
 
 
-def check_cut_in_a_path():
-    start_small_lab()
-    shutil.copy(TRUE, "gen/cc-12")
-    script = pin("pins", {"cc": "gen/cc-12"})
-    assert not succeeds(script[:script.rindex(b"-12")]) and not os.path.lexists("pins")
-
-
-def check_every_cut():
+def check_every_cut(has_folder):
     """Wherever the script ends too soon, it does nothing, and runs no word that's cut in two."""
     start_small_lab()
-    check_made("pins", {"keep": "gen/cc", "relink": "gen/ld", "remove": "gen/ld"})
-    wants = dict.fromkeys(["keep", "link", "relink", "}", "\n}\n"], "gen/cc")
+    if has_folder:
+        check_made("pins", {"keep": "gen/cc", "relink": "gen/ld", "remove": "gen/ld"})
+
+    # A cut in the last link's path leaves the path of another program.
+    shutil.copy(TRUE, "gen/cc-12")
+    wants = dict.fromkeys(["keep", "link", "relink", "\n}\n"], "gen/cc") | {"}": "gen/cc-12"}
     script = pin("pins", wants).rstrip()
     before = snapshot()
     for size in range(len(script)):
-        result = subprocess.run(
-            [BASH], input=script[:size], env={"PATH": "/nowhere"}, capture_output=True)
+        result = run_script(script[:size], PATH="/nowhere")
         assert snapshot() == before and b"not found" not in result.stderr, (size, result.stderr)
 
         # The #! line alone is an empty script.
@@ -275,8 +264,6 @@ check_pinned_programs_are_not_run()
 check_newcomers()
 check_skipped_names()
 check_modes()
-check_strict_umask()
 check_stale_scripts()
-check_deleted_copy()
-check_every_cut()
-check_cut_in_a_path()
+check_every_cut(has_folder=False)
+check_every_cut(has_folder=True)
