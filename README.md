@@ -1,33 +1,21 @@
 # Which Tool Really Runs
 
-`whichtool` inspects the command search paths of a lab's benches, on Linux. It shows which copy of
-each tool wins, through links and `#!` lines, which copies are hidden, and where benches differ.
-Given the copies that you want, it proposes an order of folders, or shows the wants that contradict
-each other. It can also plan a folder of links that pins those copies, whatever the order. It only
-reads, and never runs what it finds.
+A lab may have several generations of its build tools installed, and each test bench may search
+their folders in a different order. So typing `cc` can start one compiler here and another there.
 
-Build it with `stet release -o out/whichtool`.
+`whichtool` is a Linux program that shows which copy of each tool wins on each bench, following
+links and `#!` lines. Tell it which copies you want, and it proposes an order of folders that gives
+them. If no order does, it shows the wants that contradict each other, and can plan a folder of
+links that pins those copies instead. It only reads the disk, and never runs what it finds.
 
-| Command | Shows |
-|-|-|
-| `whichtool which LAB [COMMAND...]` | every copy of these commands, or of all, and the winner's interpreters |
-| `whichtool hidden LAB` | the commands whose winner hides a different file |
-| `whichtool diff LAB` | the commands whose winner or interpreters differ between benches |
-| `whichtool order LAB` | an order for each bench that gives the wanted copies, and all that it changes |
-| `whichtool pin LAB FOLDER` | a folder of links to the wanted copies, and all that it changes |
-| `whichtool pin LAB FOLDER --script` | a bash script that makes that folder |
-| `whichtool pin LAB FOLDER --needed` | only the links that are needed, with or without `--script` |
+## From a lab file to working benches
+Build the program with `stet release -o out/whichtool`. Then run the steps below in order, from the
+project's top folder.
 
-`-b NAME` chooses a bench, and may be repeated. LAB is a file, or `-` for standard input. It has a
-line `bench NAME FOLDER:FOLDER...` for each bench, and `want COMMAND FILE` for each wanted copy.
-Quotes and `#` comments work as in a shell, but `~` and variables aren't expanded.
-
-It exits with 0 if there's nothing to see to, and with 1 for a finding: a named command that isn't
-found, a winner that can't start, a hidden copy, a difference, or wants that can't be met. 2 is for
-bad input or a survey that failed, and 3 for lost output.
-
-## An example
-Make a small lab, in which `sign` is a script for whichever `python` comes first:
+### 1. Describe the lab
+A lab file has a line `bench NAME FOLDER:FOLDER...` that gives each bench's PATH, and a line
+`want COMMAND FILE` for each copy that all the benches should run. These commands make a small lab
+and its file. `sign` is a script for whichever `python` comes first.
 
 ```sh
 mkdir -p /tmp/lab/gen4 /tmp/lab/gen5 /tmp/lab/gen6
@@ -43,6 +31,10 @@ want cc /tmp/lab/gen6/cc
 END
 ```
 
+### 2. See what runs today
+`which` shows each copy of a command in the order that the bench meets them. A `via` row is an
+interpreter that the winner starts through.
+
 ```console
 $ out/whichtool which /tmp/lab/benches -b north cc sign
 bench north
@@ -54,6 +46,13 @@ bench north
     wins     /tmp/lab/gen4/sign
       via    /usr/bin/env
       via    /tmp/lab/gen5/python
+```
+
+### 3. Ask for an order
+The bench north gets gen5's `cc`, but the lab wants gen6's. `order` proposes a PATH that gives it,
+and shows all that would change. `was` is what runs today, and `wins` is what would run.
+
+```console
 $ out/whichtool order /tmp/lab/benches -b north
 bench north
   use PATH=/tmp/lab/gen4:/tmp/lab/gen6:/tmp/lab/gen5
@@ -70,6 +69,12 @@ bench north
     wins     /tmp/lab/gen4/sign
       via    /usr/bin/env
       via    /tmp/lab/gen6/python
+```
+
+If you're happy with those changes, give each bench the PATH on its `use` line, and you're done. But
+say that the lab also wants to keep gen5's `python`. No order gives both, and `order` says why.
+
+```console
 $ echo 'want python /tmp/lab/gen5/python' >> /tmp/lab/benches
 $ out/whichtool order /tmp/lab/benches -b north
 bench north
@@ -80,9 +85,9 @@ bench north
       needs /tmp/lab/gen5 before /tmp/lab/gen6
 ```
 
-## Pinning
-No order meets those two wants, but a folder of links at the front of each list does. First see what
-it would do:
+### 4. If no order works, pin the copies
+A folder of links at the front of each PATH meets both wants. `pin` shows what that folder would
+hold, and what would change once it's made and the new lists are in use.
 
 ```console
 $ out/whichtool pin /tmp/lab/benches /tmp/lab/pins
@@ -112,12 +117,18 @@ bench south
       via    /tmp/lab/pins/python -> /tmp/lab/gen5/python
 ```
 
-`was` is today, and `wins` is once the folder is made and the list is in use. Then write the script
-and run it. Give each bench its `use` line, put the same lists in the lab file, and check:
+With `--script`, `pin` prints a bash script that makes the folder. Save it, and run it.
 
 ```console
 $ out/whichtool pin /tmp/lab/benches /tmp/lab/pins --script > /tmp/lab/pin.sh
 $ bash /tmp/lab/pin.sh
+```
+
+### 5. Put the new lists to use
+Set each bench's PATH to the list on its `use` line, and put the same lists in the lab file. Then
+run `pin` again. It says `keep` for each link and each list that's already right.
+
+```console
 $ sed -i 's|^bench [a-z]* |&/tmp/lab/pins:|' /tmp/lab/benches
 $ out/whichtool pin /tmp/lab/benches /tmp/lab/pins -b south
 folder /tmp/lab/pins
@@ -131,53 +142,26 @@ bench south
     wins     /tmp/lab/pins/python -> /tmp/lab/gen5/python
 ```
 
-When the wants change, do the same again. `relink` then marks a link that gets other text, and
-`remove` one that isn't planned. So keep the folder for pins alone. It's refused if it holds
-anything but symbolic links, or if a wanted path leads through one of them. The script may be run
-twice, from any working folder, and stops at its first failure. It only ever replaces or deletes
-links in the folder. It fails with nothing changed if a wanted path no longer leads to an executable
-file, or if the script has been cut short. A folder that it makes can be entered and listed by
-everyone, and one that's already there keeps its mode. If `--script` exits with 1, standard error
-says which wants can't be met, or which commands won't start.
+When the wants change, repeat steps 4 and 5. Try each tool once it's pinned, since a few
+[behave differently through a link](#more-about-pinning).
 
-**A tool may behave differently through a link** if it looks beside the path that started it, for
-its libraries, its helpers or its settings. A script that uses `dirname "$0"` looks in the folder of
-links, and a Python from a virtual environment loses that environment. `pin` can't see this, so try
-each tool once it's pinned, and add `--needed` to leave out the links that gain nothing:
+## Commands
+| Command | What it shows |
+|-|-|
+| `whichtool which LAB [COMMAND...]` | every copy of these commands, or of all, and the winner's interpreters |
+| `whichtool hidden LAB` | the commands whose winner hides a different file |
+| `whichtool diff LAB` | the commands whose winner or interpreters differ between benches |
+| `whichtool order LAB` | an order for each bench that gives the wanted copies, and all that it changes |
+| `whichtool pin LAB FOLDER` | a folder of links to the wanted copies, and all that it changes |
+| `whichtool pin LAB FOLDER --script` | a bash script that makes that folder |
+| `whichtool pin LAB FOLDER --needed` | only the links that are needed, with or without `--script` |
 
-```console
-$ echo 'want sign /tmp/lab/gen4/sign' >> /tmp/lab/benches
-$ out/whichtool pin /tmp/lab/benches /tmp/lab/pins --needed | head -4
-folder /tmp/lab/pins
-  keep cc -> /tmp/lab/gen6/cc
-  keep python -> /tmp/lab/gen5/python
-  skip sign
-```
+`-b NAME` chooses a bench, and may be repeated. LAB is the lab file, or `-` for standard input. In
+it, quotes and `#` comments work as in a shell, but `~` and variables aren't expanded.
 
-`skip` marks a command whose wanted copy wins on every bench without a link. If the folder has a
-link for it, the row is `remove`. A link is still planned if some winner starts through it by a path
-on a #! line, such as `#!/tmp/lab/pins/python`. The folder is still made, and still goes first on
-each list. It serves the whole lab, so `--needed` can't be used with `-b`. Nothing holds a skipped
-command in place, so run `pin` again when a list changes or a tool is installed.
-
-## The working folder
-An empty entry in a list, as after a final colon, is the working folder, and is shown as `.`. It and
-any other relative path start from where `whichtool` is run, but a bench's users may work anywhere.
-So an absolute FOLDER always goes first by an absolute path. Where `order` has to move one of two
-entries for a folder forward, it takes the absolute one. And `--needed` only skips a command that's
-wanted by an absolute path if it also wins without the bench's relative entries.
-
-These still depend on the working folder:
-- Every report is about the folder that it was made from. Elsewhere, a relative entry may hold other
-  copies, which can hide any command that has no link, even a skipped one.
-- `order` keeps a list that works as it stands, even if that's through a relative entry. It also
-  moves a relative entry forward if the list has no absolute one for that folder.
-- With a relative FOLDER, a list may begin with a relative path, and then the pins only apply where
-  that leads to the folder.
-- A relative wanted path names a file from here. Its link works anywhere, but `--needed` may skip
-  it because of a relative entry.
-- A relative path on a #! line is followed from here, and so is a path through `/proc/self/cwd`,
-  which counts as absolute.
+The program exits with 0 if nothing needs your attention. It exits with 1 if a named command isn't
+found, a winner can't start, a copy is hidden, benches differ, or wants can't be met. It exits with
+2 if the input is bad or the disk couldn't be examined, and with 3 if its output was lost.
 
 ## What's proved, and what's only tested
 The compiler checks that the program can't start another program or change a file.
@@ -240,29 +224,101 @@ These are **only tested**:
 - That the lab file's benches and wants are the ones that reach the proved code, that the reports
   print its answers, and the exit codes.
 
+## More about pinning
+**Keep the folder for pins alone.** On a later run, `relink` marks a link that gets other text, and
+`remove` one that isn't planned. The folder is refused if it holds anything but symbolic links, or
+if a wanted path leads through one of them.
+
+**The script** may be run twice, from any working folder, and stops at its first failure. It only
+ever replaces or deletes links in the folder. It fails with nothing changed if a wanted path no
+longer leads to an executable file, or if the script has been cut short. A folder that it makes can
+be entered and listed by everyone, and one that's already there keeps its mode. If `--script` exits
+with 1, standard error says which wants can't be met, or which commands won't start.
+
+**A tool may behave differently through a link** if it looks beside the path that started it, for
+its libraries, its helpers or its settings. A script that uses `dirname "$0"` looks in the folder of
+links, and a Python from a virtual environment loses that environment. `pin` can't see this, but
+`--needed` leaves out the links that gain nothing. In the example's lab, `sign` needs none.
+
+```console
+$ echo 'want sign /tmp/lab/gen4/sign' >> /tmp/lab/benches
+$ out/whichtool pin /tmp/lab/benches /tmp/lab/pins --needed | head -4
+folder /tmp/lab/pins
+  keep cc -> /tmp/lab/gen6/cc
+  keep python -> /tmp/lab/gen5/python
+  skip sign
+```
+
+`skip` marks a command whose wanted copy wins on every bench without a link. If the folder has a
+link for it, the row is `remove`. A link is still planned if some winner starts through it by a path
+on a #! line, such as `#!/tmp/lab/pins/python`. The folder is still made, and still goes first on
+each list. It serves the whole lab, so `--needed` can't be used with `-b`. Nothing holds a skipped
+command in place, so run `pin` again when a list changes or a tool is installed.
+
+## The working folder
+An empty entry in a list, as after a final colon, is the working folder, and is shown as `.`. It and
+any other relative path start from where `whichtool` is run, but a bench's users may work anywhere.
+So an absolute FOLDER always goes first by an absolute path. Where `order` has to move one of two
+entries for a folder forward, it takes the absolute one. And if any want for a command has an
+absolute path, `--needed` only skips that command if it also wins without the bench's relative
+entries.
+
+Some things still depend on the working folder.
+- Every report is about the folder that it was made from. Elsewhere, a relative entry may hold other
+  copies, which can hide any command that has no link, even a skipped one.
+- `order` keeps a list that works as it stands, even if that's through a relative entry. It also
+  moves a relative entry forward if the list has no absolute one for that folder.
+- With a relative FOLDER, a list may begin with a relative path, and then the pins only apply where
+  that leads to the folder.
+- A relative wanted path names a file from here. Its link works anywhere, but `--needed` may skip
+  it because of a relative entry.
+- A relative path on a #! line is followed from here, and so is a path through `/proc/self/cwd`,
+  which counts as absolute.
+
 ## Limits
+
+### What the program can't see
 - It doesn't know a shell's aliases, functions, builtins or remembered paths, or what a wrapper
-  script runs after its first line. Nor does it follow a program such as `nice` or a second env that
-  starts another, so `diff` misses a difference that comes after one.
+  script runs after its first line.
+- It doesn't follow a program such as `nice` or a second env that starts another, so `diff`, `order`
+  and `pin` all miss a change behind one.
+- Two Python virtual environments that link to one file count as one copy, in `diff` and `order`
+  too.
 - An interpreter's own arguments aren't checked, and nor is what follows the command after `env -S`.
   A mistake there may stop a script that's shown as starting.
 - An ELF program is taken to start if its headers are whole and its loader may be executed. Its
   processor and libraries aren't checked, and nor are `binfmt_misc` rules.
+- An interpreter for another processor may be shown as passed over, though env really stops at it.
 - A file whose first line is only `#!` is taken to be read by a shell, though bash may refuse it if
   its second line has a NUL.
 - env is known by its name on the #! line, or at the end of that path's links. A copy or a hard link
   of another name isn't followed.
-- A line of the lab file can't be continued with a backslash. A byte that isn't UTF-8 has to be
-  written as it is, and not as the `$'\xNN'` that reports show.
+
+### The lab file
+- A line can't be continued with a backslash.
+- A byte that isn't UTF-8 has to be written as it is, and not as the `$'\xNN'` that reports show.
+
+### Ordering and pinning
+- `order` may propose a list on which a command can't start, though it would start on another list.
+  The report shows that it fails.
+- Even a new list from `order` may meet a want only through a relative entry, if today's list does.
 - `pin` only shows the chosen benches, though a changed link affects all that use it. It doesn't see
   a library that's found through the folder, or check that the folder may be written.
-- `--needed` slows down where wanted commands' copies lead through each other's links in the folder,
-  in a long chain or a circle. With a few hundred such commands, it can take seconds, and with
-  thousands, minutes or more. It also surveys the lab again if a #! line needs a further link.
+- Any folder that holds only links is taken for a folder of pins, and a `remove` row doesn't give
+  the link's text, so the report isn't enough to put that link back.
+- `pin` may refuse a want whose way through links is thousands of bytes long.
+- `--needed` may skip or remove a link if the rival copy is in a folder that can't be entered.
 - The script looks at each name just before it replaces or removes it. It can't guard against a file
   that another program puts there in that instant. It checks the wanted files with the rights of
   whoever runs it, and doesn't open up the folders above FOLDER to other users.
 - A script that's cut off within its first line is empty, so it does nothing and exits with 0.
-- With 60 folders and 10,000 commands scattered among them, `order` takes about a second for each
-  bench, and the others far less. With 200 folders and 50,000 commands scattered in that way, it
-  takes minutes, but only seconds if they're six generations of the same packages.
+
+### Speed
+- With 60 folders, 10,000 commands scattered among them and a few hundred wants, `order` takes about
+  a second for each bench, and the others far less. With 200 folders and 50,000 commands scattered
+  in that way, it takes minutes, but only seconds if they're six generations of the same packages.
+- `order` slows down with thousands of wants, and takes about half a minute a bench for 10,000.
+- `--needed` slows down where wanted commands' copies lead through links in the folder, in a long
+  chain or a circle. With a few hundred such commands, it can take seconds, and with thousands,
+  minutes or more. One small circle is enough to slow it for the whole lab. It also surveys the lab
+  again if a #! line needs a further link.
